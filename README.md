@@ -1,0 +1,3 @@
+# Ask the Other Doorkeeper
+
+A deduction contest, served over TCP to players with a plain line-by-line client.

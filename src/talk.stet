@@ -1,0 +1,92 @@
+// Handles one connection: it asks for a name, and then reads commands and sends the outbox.
+import net
+import shared_state
+import tasks
+import server/listener
+import ./hall { Shared }
+
+const max_line_size = 512
+const max_name_size = 12
+
+pub const options: listener.Options = listener.Options {
+  shutdown_timeout: 4s,
+  files_per_connection: 0,
+  limits: tasks.Limits { cpu: :per_slice(10s), memory: 1 << 20 },
+}
+
+// However the connection ends, even in a panic, its Presence is dropped, which frees the name.
+unique type Presence { name: Text } cleanup depart(name)
+
+fn depart(name: Str) {
+  shared_state.change(Shared, (state, _) => state.depart(name))
+}
+
+pub fn handle_connection(edit connection: listener.Connection) {
+  connection.send("Welcome to Ask the Other Doorkeeper.\n")
+  presence = sign_in(edit connection)
+  name = presence.name
+  connection.send("Hello, {name}.\n")
+
+  // A player may listen for a long time. TCP keepalive drops a dead one.
+  connection.read_timeout = connection.idle_timeout
+  connection.idle_timeout = forever
+  loop {
+    outbox = shared_state.change(Shared, (state, _) => state.take_outbox(name))
+    connection.send(outbox.text)
+    if outbox.is_last { return }
+
+    line = read_command(edit connection, name) else continue
+    if line == "quit" { return connection.send("Goodbye.\n") }
+    shared_state.change(Shared, (state, tx) => state.tell(edit tx, name, "! That isn't a command."))
+  }
+}
+
+fn sign_in(edit connection: listener.Connection) -> Presence {
+  loop {
+    connection.send("What's your name?\n")
+    connection.mark_idle()
+    name = normalize(connection.read_line(max_line_size))
+    if not is_name(name) {
+      connection.send("! A name is 1 to {max_name_size} letters or digits.\n")
+    } else if shared_state.change(Shared, (state, _) => state.arrive(name)) {
+      return Presence { name }
+    } else {
+      connection.send("! That name is taken.\n")
+    }
+  }
+}
+
+// Returns none if there's output to send first, or if the line was too long.
+fn read_command(edit connection: listener.Connection, name: Str) -> Text? {
+  connection.mark_idle()
+  line = connection.read_line_or(
+    max_line_size,
+    hall.output_signal(name),
+    () => shared_state.read(Shared, state => state.has_output(name)),
+  ) catch :too_long {
+    // A stray paste shouldn't cost a player their game.
+    connection.skip_line()
+    connection.send("! A line can have at most {max_line_size} bytes.\n")
+    return none
+  }
+
+  normalize(try line)
+}
+
+fn normalize(line: [u8]) -> Text { line.utf8_lossy().trim().lower_ascii() }
+
+// Other players see a name, so it mustn't be able to pass for a message or control a terminal.
+fn is_name(name: Str) -> Bool {
+  1 <= name.size <= max_name_size and name.bytes.all(byte => byte is 'a'..='z' | '0'..='9')
+}
+
+// The listener calls this whenever a connection ends, unless handle_connection returned normally.
+pub fn send_goodbye(socket: net.Conn, reason: listener.EndReason) {
+  match reason {
+    :full => _ = Net.write(socket, "The server is full. Try again later.\n")
+    :draining => _ = Net.write(socket, "The server is shutting down.\n")
+    :idle => _ = Net.write(socket, "You took too long. Goodbye.\n")
+    :too_long => _ = Net.write(socket, "That line is too long. Goodbye.\n")
+    :stopped(_) | :closed | :aborted => {}
+  }
+}
