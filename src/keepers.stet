@@ -1,0 +1,86 @@
+// The keepers, their cycles, and the arrangement that a game keeps secret.
+
+import arrays
+
+pub const keeper_count = 5
+
+// Each keeper has one door, so a Keeper also stands for their door.
+pub table Keeper | title: Str | initial: Str {
+  ash            | "Ash"      | "A"
+  birch          | "Birch"    | "B"
+  cedar          | "Cedar"    | "C"
+  dogwood        | "Dogwood"  | "D"
+  elm            | "Elm"      | "E"
+}
+
+// Every cycle of two or three days that has both a lie (L) and a truth (T), starting from day 1.
+pub table Cycle | pattern: Str {
+  lt            | "LT"
+  tl            | "TL"
+  ltt           | "LTT"
+  tlt           | "TLT"
+  ttl           | "TTL"
+  tll           | "TLL"
+  ltl           | "LTL"
+  llt           | "LLT"
+}
+
+// A cycle also runs backward from day 1, so that there's a yesterday to ask about on the first day.
+pub fn Cycle.lies_on(self, day: Int) -> Bool {
+  claim result == (@pattern[(day - 1).floor_mod(@pattern.size)] == 'L')
+
+  match self {
+    :lt => day.floor_mod(2) == 1
+    :tl => day.floor_mod(2) == 0
+    :ltt => day.floor_mod(3) == 1
+    :tlt => day.floor_mod(3) == 2
+    :ttl => day.floor_mod(3) == 0
+    :tll => day.floor_mod(3) != 1
+    :ltl => day.floor_mod(3) != 2
+    :llt => day.floor_mod(3) != 0
+  }
+}
+
+pub fn are_different(cycles: [Cycle; keeper_count]) -> Bool {
+  [a, b, c, d, e] = cycles
+  a != b
+    and a != c
+    and a != d
+    and a != e
+    and b != c
+    and b != d
+    and b != e
+    and c != d
+    and c != e
+    and d != e
+}
+
+// The cycles are in the order of Keeper.all.
+pub data Arrangement { cycles: [Cycle; keeper_count], exit: Keeper } where are_different(cycles)
+
+pub fn Arrangement.cycle(self, keeper: Keeper) -> Cycle { @cycles[Int(keeper)] }
+
+pub fn Arrangement.lies(self, keeper: Keeper, day: Int) -> Bool { @cycle(keeper).lies_on(day) }
+
+// Every arrangement is equally likely.
+pub fn random_arrangement() -> Arrangement {
+  exit = Keeper.all[Random.below(keeper_count)]
+  loop {
+    cycles = arrays.map([0; keeper_count], _ => Cycle.all[Random.below(Cycle.all.size)])
+    if are_different(cycles) { return Arrangement { cycles, exit } }
+  }
+}
+
+test "a cycle repeats its pattern from day 1, in both directions" {
+  cycle = each(Cycle.all)
+  days = List.filled_by(12, i => if cycle.lies_on(i - 5) { "L" } else { "T" })
+  expect days.join("") == cycle.pattern.repeat(12 / cycle.pattern.size)
+}
+
+test "random arrangements reach every exit, and every cycle for every keeper" {
+  drawn = List.filled_by(500, _ => random_arrangement())
+  for keeper in Keeper.all {
+    expect drawn.any(arrangement => arrangement.exit == keeper)
+    expect Set.of(drawn.map(arrangement => arrangement.cycle(keeper))).size == 8
+  }
+}
