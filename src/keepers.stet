@@ -1,7 +1,5 @@
 // The keepers, their cycles, and the arrangement that a game keeps secret.
 
-import arrays
-
 pub const keeper_count = 5
 
 // Each keeper has one door, so a Keeper also stands for their door.
@@ -62,11 +60,36 @@ pub fn Arrangement.cycle(self, keeper: Keeper) -> Cycle { @cycles[Int(keeper)] }
 
 pub fn Arrangement.lies(self, keeper: Keeper, day: Int) -> Bool { @cycle(keeper).lies_on(day) }
 
+// Each way to give the keepers cycles has a number, with one digit in base 8 for each keeper, so
+// that a search can visit them all.
+pub const assignment_count = 8 * 8 * 8 * 8 * 8
+pub type Assignment = Int where 0 <= it < assignment_count
+
+pub fn cycles_of(number: Assignment) -> [Cycle; keeper_count] {
+  [
+    Cycle.all[number % 8],
+    Cycle.all[number / 8 % 8],
+    Cycle.all[number / 64 % 8],
+    Cycle.all[number / 512 % 8],
+    Cycle.all[number / 4096],
+  ]
+}
+
+pub spec fn number_of(cycles: [Cycle; keeper_count]) -> Int {
+  claim 0 <= result < assignment_count and cycles_of(result) == cycles
+
+  Int(cycles[0])
+    + 8 * Int(cycles[1])
+    + 64 * Int(cycles[2])
+    + 512 * Int(cycles[3])
+    + 4096 * Int(cycles[4])
+}
+
 // Every arrangement is equally likely.
 pub fn random_arrangement() -> Arrangement {
   exit = Keeper.all[Random.below(keeper_count)]
   loop {
-    cycles = arrays.map([0; keeper_count], _ => Cycle.all[Random.below(Cycle.all.size)])
+    cycles = cycles_of(Random.below(assignment_count))
     if are_different(cycles) { return Arrangement { cycles, exit } }
   }
 }

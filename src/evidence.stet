@@ -1,0 +1,71 @@
+// What follows from a list of clues, by trying every arrangement.
+import ./keepers { Arrangement, Keeper }
+import ./statements { Statement, is_so }
+
+// A starting fact, or a question with its answer.
+pub data Clue { statement: Statement, is_true: Bool }
+
+pub spec fn fits(arrangement: Arrangement, clues: [Clue]) -> Bool {
+  every clue in clues {
+    is_so(arrangement, clue.statement.speakers, clue.statement.topic) == clue.is_true
+  }
+}
+
+pub spec fn could_lead_out(door: Keeper, clues: [Clue]) -> Bool {
+  any arrangement: Arrangement { arrangement.exit == door and fits(arrangement, clues) }
+}
+
+// To know, in the spec's words: every arrangement that fits the evidence has the same exit.
+pub spec fn settles_exit(clues: [Clue]) -> Bool {
+  every a: Arrangement, b: Arrangement {
+    if fits(a, clues) and fits(b, clues) { a.exit == b.exit }
+  }
+}
+
+// Returns how many clues the arrangement fits before the first one that contradicts it.
+fn clues_fitted(arrangement: Arrangement, clues: [Clue]) -> Size {
+  claim result <= clues.size
+  claim every count in 0..=clues.size { (count <= result) == fits(arrangement, clues[..count]) }
+
+  clues.find_where(clue => clue.statement.holds_in(arrangement) != clue.is_true) else clues.size
+}
+
+// Returns how many clues can be heard with the door still a possible exit.
+fn clues_survived(door: Keeper, clues: [Clue]) -> Size {
+  claim every count in 0..=clues.size { (count <= result) == could_lead_out(door, clues[..count]) }
+
+  var most: Size = 0
+  spec var best = Arrangement { cycles: [:lt, :tl, :ltt, :tlt, :ttl], exit: door }
+  for number in 0..keepers.assignment_count {
+    invariant best.exit == door and most <= clues_fitted(best, clues)
+    invariant every tried: Arrangement {
+      if tried.exit == door and keepers.number_of(tried.cycles) < number {
+        clues_fitted(tried, clues) <= most
+      }
+    }
+
+    cycles = keepers.cycles_of(number)
+    if not keepers.are_different(cycles) { continue }
+    arrangement = Arrangement { cycles, exit: door }
+    fitted = clues_fitted(arrangement, clues)
+    if fitted > most {
+      most = fitted
+      spec best = arrangement
+    }
+  }
+
+  most
+}
+
+// Returns the doors that could still lead out after no clues, after one, and so on.
+pub fn possible_exits(clues: [Clue]) -> List<List<Keeper>> {
+  claim result.size == clues.size + 1
+  claim every count in 0..=clues.size, door: Keeper {
+    result[count].has(door) == could_lead_out(door, clues[..count])
+  }
+
+  claim every count in 0..=clues.size { (result[count].size <= 1) == settles_exit(clues[..count]) }
+
+  survived = Keeper.all.map(door => clues_survived(door, clues))
+  List.filled_by(clues.size + 1, count => Keeper.all.filter(door => count <= survived[Int(door)]))
+}
