@@ -1,0 +1,79 @@
+// The private facts that players start with.
+//
+// Each fact lets its holder decode answers that pass through one keeper on one day. So the two
+// kinds are worth about the same.
+import random
+import ./evidence { Clue, could_lead_out, fits }
+import ./keepers { Arrangement, Keeper, keeper_count }
+import ./statements { Speaker, Statement }
+
+const days_with_facts = 6  // After six days, every cycle is back at its start.
+
+// Either that the speaker lies, or that they'd say that one of two doors leads out.
+pub type Subject = habit | rumor(first: Keeper, second: Keeper)
+
+pub data Fact { speaker: Speaker, subject: Subject, is_true: Bool }
+
+fn statement_about(speaker: Speaker, subject: Subject) -> Statement {
+  match subject {
+    :habit => Statement { speakers: [], topic: :lies(speaker.keeper, speaker.day) }
+    :rumor(first, second) => Statement { speakers: [speaker], topic: :leads_out([first, second]) }
+  }
+}
+
+pub fn Fact.clue(self) -> Clue {
+  Clue { statement: statement_about(@speaker, @subject), is_true: @is_true }
+}
+
+// No fact gives away the exit by itself. In fact, it doesn't rule out any door.
+pub proof fn leaves_every_door_open(fact: Fact, door: Keeper) {
+  claim could_lead_out(door, [fact.clue()])
+
+  // On any day, each keeper lies in just one of these two, so one of them fits.
+  one = Arrangement { cycles: [:lt, :tl, :ltt, :tlt, :ttl], exit: door }
+  opposite = Arrangement { cycles: [:tl, :lt, :tll, :ltl, :llt], exit: door }
+  prove fits(one, [fact.clue()]) or fits(opposite, [fact.clue()])
+}
+
+// Returns a true fact for each player, each about a different keeper.
+pub fn deal(arrangement: Arrangement, player_count: Size, edit rng: random.Rng) -> List<Fact> {
+  require player_count <= keeper_count
+  claim result.size == player_count
+  claim every fact in result { fits(arrangement, [fact.clue()]) }
+  claim every i in 0..result.size, j in 0..i {
+    result[i].speaker.keeper != result[j].speaker.keeper
+  }
+
+  var order = copy Keeper.all[..]
+  rng.shuffle(edit order)
+  var dealt = List<Fact>()
+  for keeper in order[..player_count] { dealt.push(fact_about(keeper, arrangement, edit rng)) }
+  dealt
+}
+
+// What the fact is about doesn't depend on the arrangement, so it can't hint at anything more.
+fn fact_about(keeper: Keeper, arrangement: Arrangement, edit rng: random.Rng) -> Fact {
+  claim result.speaker.keeper == keeper and fits(arrangement, [result.clue()])
+
+  speaker = Speaker { keeper, day: rng.between(1, days_with_facts) }
+  doors = rng.sample(Keeper.all, 2).sorted_by(door => Int(door))
+  subject: Subject = if rng.chance(0.5) { :habit } else { :rumor(doors[0], doors[1]) }
+  Fact { speaker, subject, is_true: statement_about(speaker, subject).holds_in(arrangement) }
+}
+
+test "a full table gets true facts that leave every door open" (
+  arrangement: Arrangement,
+  seed: u32,
+) {
+  var rng = random.new(seed)
+  dealt = deal(arrangement, keeper_count, edit rng)
+  expect Set.of(dealt.map(fact => fact.speaker.keeper)).size == keeper_count
+  expect dealt.all(fact => fact.clue().statement.holds_in(arrangement) == fact.is_true)
+  expect evidence.possible_exits([dealt[0].clue()])[1] == Keeper.all
+}
+
+test "both kinds of fact are dealt" {
+  var rng = random.new(1)
+  dealt = List.filled_by(20, _ => deal(keepers.random_arrangement(), 1, edit rng)[0])
+  expect dealt.any(fact => fact.subject is :habit) and dealt.any(fact => fact.subject is :rumor(..))
+}
