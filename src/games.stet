@@ -1,0 +1,158 @@
+// One game: whose turn it is, what has been asked, and who has chosen. Its secrets are private to
+// this module until it's over.
+import random
+import ./evidence { Clue, fits }
+import ./facts { Fact }
+import ./keepers { Arrangement, Keeper }
+import ./statements { Speaker, Statement, is_so }
+
+pub const max_players = keepers.keeper_count  // Each player's fact is about a different keeper.
+pub const turns_per_player = 4
+
+// A player's position in the order of turns.
+pub type Seat = Size
+
+// Times are counted in answers, so a choice with `heard: 2` was made on day 3.
+pub data Choice { door: Keeper, heard: Size }
+pub data Player { name: Text, fact: Fact, choice: Choice? = none, left_after: Size? = none }
+
+// Everything that has happened in a game, including its secrets.
+pub type Record {
+  pub readonly secret: Arrangement,
+  pub readonly players: List<Player>,
+  pub readonly answers: List<Clue> = [],
+}
+  // All of the evidence is true.
+  claim fits(@secret, @answers)
+  claim every player in @players { fits(@secret, [player.fact.clue()]) }
+
+pub type Game {
+  record: Record,
+  askers: List<Seat> = [],  // who asked each question
+  turns: List<Seat>,        // the turns to come, beginning with the current one
+  is_closed: Bool = false,  // whether the time to choose has run out
+}
+  // The keepers never change, no answer is taken back, and a choice is final.
+  claim every method {
+    @record.secret == (old self).record.secret
+      and @record.answers.starts_with((old self).record.answers)
+      and keeps_choices((old self).record.players, @record.players)
+  }
+  // Nothing that a player does adds a turn.
+  claim every method { @turns.size <= (old self).turns.size }
+
+spec fn keeps_choices(before: [Player], after: [Player]) -> Bool {
+  after.size == before.size and every seat in 0..before.size {
+    before[seat].choice is none or after[seat].choice == before[seat].choice
+  }
+}
+
+pub type Refusal = not_your_turn | already_chosen | game_over
+
+pub fn Game.new(secret: Arrangement, names: [Text], edit rng: random.Rng) -> Game {
+  require 1 <= names.size <= max_players
+  claim every i in 0..names.size, j in 0..i { result.fact(i) != result.fact(j) }
+
+  dealt = facts.deal(secret, names.size, edit rng)
+  players = List.filled_by(names.size, seat => Player { name: names[seat], fact: dealt[seat] })
+  turns = List.filled_by(names.size * turns_per_player, turn => Seat(turn % names.size))
+  Game { record: Record { secret, players }, turns }
+}
+
+pub fn Game.day(self) -> Int { @record.answers.size + 1 }
+
+// Returns none once the questions have run out.
+pub fn Game.asker(self) -> Seat? { @turns.first() }
+
+pub fn Game.turns_left(self, seat: Seat) -> Int { @turns.count(turn => turn == seat) }
+
+pub fn Game.names(self) -> List<Text> { @record.players.map(player => player.name) }
+
+pub fn Game.name(self, seat: Seat) -> Str { @record.players[seat].name }
+
+// This is for that player's eyes only.
+pub fn Game.fact(self, seat: Seat) -> Fact { @record.players[seat].fact }
+
+pub fn Game.has_chosen(self, seat: Seat) -> Bool { @record.players[seat].choice is not none }
+
+// Returns each question so far with its answer, and who asked it.
+pub fn Game.history(self) -> List<(Seat, Clue)> {
+  List.filled_by(@askers.size, at => (@askers[at], @record.answers[at]))
+}
+
+pub fn Game.is_over(self) -> Bool {
+  @is_closed
+    or @record.players.all(player => player.choice is not none or player.left_after is not none)
+}
+
+pub fn Game.reveal(self) -> Record? {
+  claim (result is not none) == @is_over()
+  claim if result is some(record) { record == @record }
+
+  if @is_over() { @record } else { none }
+}
+
+fn Game.turn_refusal(self, seat: Seat) -> Refusal? {
+  if @is_over() { return :game_over }
+  if @has_chosen(seat) { return :already_chosen }
+  if @asker() != seat { :not_your_turn } else { none }
+}
+
+// Asks `keeper` whether `inner` holds, and returns the whole question with its answer.
+pub fn Game.ask(edit self, seat: Seat, keeper: Keeper, inner: Statement) -> Clue {
+  require seat < @record.players.size
+  claim succeeds
+    == ((old self).asker() == seat and not (old self).has_chosen(seat) and not (old self).is_over())
+  claim if fails { self == old self }
+  claim if succeeds { @record.answers == (old self).record.answers + [result] }
+  claim if succeeds { @turns == (old self).turns[1..] }
+  claim if succeeds {
+    result.is_true
+      == (is_so(@record.secret, inner.speakers, inner.topic)
+        != @record.secret.lies(keeper, (old self).day()))
+  }
+
+  if @turn_refusal(seat) is some(refusal) { fail refusal }
+  asked: List<Speaker> = [Speaker { keeper, day: @day() }]
+  statement = Statement { speakers: asked + inner.speakers, topic: inner.topic }
+  clue = Clue { is_true: statement.holds_in(@record.secret), statement }
+  @record.answers.push(clue)
+  @askers.push(seat)
+  _ = @turns.remove(0)
+  clue
+}
+
+// Gives up a turn. Only a question advances the day.
+pub fn Game.pass(edit self, seat: Seat) {
+  if @turn_refusal(seat) is some(refusal) { fail refusal }
+  _ = @turns.remove(0)
+}
+
+// A player who has chosen has no more turns, so they can't hurry the days on for the others.
+pub fn Game.choose(edit self, seat: Seat, door: Keeper) {
+  require seat < @record.players.size
+  claim succeeds == not ((old self).has_chosen(seat) or (old self).is_over())
+  claim if succeeds {
+    @record.players[seat].choice is some(choice)
+      and choice.door == door
+      and choice.heard == @record.answers.size
+  }
+
+  if @is_over() { fail Refusal.game_over }
+  if @has_chosen(seat) { fail Refusal.already_chosen }
+  @record.players[seat].choice = Choice { door, heard: @record.answers.size }
+  @turns.retain(turn => turn != seat)
+}
+
+// The player hears nothing after this, but a choice that they've made still stands.
+pub fn Game.leave(edit self, seat: Seat) {
+  @record.players[seat].left_after = @record.answers.size
+  @turns.retain(turn => turn != seat)
+}
+
+// Ends the current turn, or after the last one, the game.
+pub fn Game.time_out(edit self) {
+  claim @turns.size < (old self).turns.size or @is_over()
+
+  if @turns.is_empty() { @is_closed = true } else { _ = @turns.remove(0) }
+}
