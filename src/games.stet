@@ -25,6 +25,11 @@ pub type Record {
   // All of the evidence is true.
   claim fits(@secret, @answers)
   claim every player in @players { fits(@secret, [player.fact.clue()]) }
+  // Nobody leaves in the future, or chooses after leaving.
+  claim every player in @players {
+    heard = player.left_after else @answers.size
+    heard <= @answers.size and (player.choice?.heard else 0) <= heard
+  }
 
 pub type Game {
   record: Record,
@@ -130,7 +135,7 @@ pub fn Game.pass(edit self, seat: Seat) {
 
 // A player who has chosen has no more turns, so they can't hurry the days on for the others.
 pub fn Game.choose(edit self, seat: Seat, door: Keeper) {
-  require seat < @record.players.size
+  require seat < @record.players.size, @record.players[seat].left_after is none
   claim succeeds == not ((old self).has_chosen(seat) or (old self).is_over())
   claim if succeeds {
     @record.players[seat].choice is some(choice)

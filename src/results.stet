@@ -1,0 +1,101 @@
+// Judges a finished game: when each player knew, and who won.
+import ./evidence { Clue, fits, settles_exit }
+import ./facts
+import ./games { Player, Record, Seat }
+import ./keepers { Keeper }
+
+pub type Outcome = deduced | guessed | wrong | undecided
+
+// What somebody could have worked out as the game went on.
+pub data Knowledge {
+  open_doors: List<List<Keeper>>,  // the possible exits after no answers, after one, and so on
+  knew_after: Size?,               // the number of answers that it took to leave just one
+}
+
+pub data Standing { player: Player, knowledge: Knowledge, outcome: Outcome }
+
+// A player's evidence after some number of answers.
+spec fn evidence_of(record: Record, seat: Seat, heard: Int) -> [Clue] {
+  [record.players[seat].fact.clue()] + record.answers[..heard]
+}
+
+spec fn heard_in_all(record: Record, seat: Seat) -> Int {
+  record.players[seat].left_after else record.answers.size
+}
+
+fn knowledge_from(starting: [Clue], answers: [Clue]) -> Knowledge {
+  claim result.open_doors.size == answers.size + 1
+  claim every heard in 0..=answers.size, door: Keeper {
+    result.open_doors[heard].has(door) == evidence.could_lead_out(door, starting + answers[..heard])
+  }
+
+  claim every heard in 0..=answers.size {
+    (result.knew_after is some(needed) and needed <= heard)
+      == settles_exit(starting + answers[..heard])
+  }
+
+  claim if result.knew_after is some(needed) { needed <= answers.size }
+
+  open_doors = evidence.possible_exits(starting + answers).split_off(starting.size)
+  Knowledge { knew_after: open_doors.find_where(doors => doors.size <= 1), open_doors }
+}
+
+// What somebody with no fact could have learned just by listening.
+pub fn eavesdropper(record: Record) -> Knowledge { knowledge_from([], record.answers) }
+
+pub fn standing(record: Record, seat: Seat) -> Standing {
+  require seat < record.players.size
+
+  // A player is said to have known from the very answer that settled the exit for them.
+  claim every heard in 0..=heard_in_all(record, seat) {
+    (result.knowledge.knew_after is some(needed) and needed <= heard)
+      == settles_exit(evidence_of(record, seat, heard))
+  }
+
+  // Nobody knows from their fact alone, or from an answer that they didn't hear.
+  claim if result.knowledge.knew_after is some(needed) { 1 <= needed <= heard_in_all(record, seat) }
+
+  // Evidence never misleads: the real exit is never shown as ruled out.
+  claim every doors in result.knowledge.open_doors { doors.has(record.secret.exit) }
+
+  // To deduce is to choose the exit when the evidence has already settled it.
+  claim (result.outcome == :deduced)
+    == (record.players[seat].choice is some(choice)
+      and choice.door == record.secret.exit
+      and settles_exit(evidence_of(record, seat, choice.heard)))
+
+  player = record.players[seat]
+  proof facts.leaves_every_door_open(player.fact, :ash)
+  proof facts.leaves_every_door_open(player.fact, :elm)
+  prove not settles_exit(evidence_of(record, seat, 0))
+  heard = player.left_after else record.answers.size
+  knowledge = knowledge_from([player.fact.clue()], record.answers[..heard])
+  Standing { player, outcome: outcome_of(player, knowledge, record.secret.exit), knowledge }
+}
+
+fn outcome_of(player: Player, knowledge: Knowledge, exit: Keeper) -> Outcome {
+  choice = player.choice else return :undecided
+  if choice.door != exit { return :wrong }
+  if knowledge.knew_after is some(needed) and needed <= choice.heard { :deduced } else { :guessed }
+}
+
+// When a player chose and when they knew, if they deduced the exit. The lowest wins.
+fn Standing.finish(self) -> (Size, Size)? {
+  if @outcome != :deduced { return none }
+  ((try @player.choice).heard, try @knowledge.knew_after)
+}
+
+// The first to choose with enough evidence wins. Of those who do so on the same day, it's whoever
+// knew first, and if that's a tie too, they share the win.
+pub fn has_won(contender: Standing, standings: [Standing]) -> Bool {
+  // A guess never wins, and nor does a deduction that came on a later day than somebody else's.
+  claim if result { contender.outcome == :deduced }
+  claim every rival in standings {
+    if result and rival.finish() is some(theirs) and contender.player.choice is some(choice) {
+      choice.heard <= theirs.0
+    }
+  }
+
+  finish = contender.finish() else return false
+  standings.all(rival => finish <= (rival.finish() else return true))
+}
