@@ -1,19 +1,29 @@
-// The state that all connections share: who is here, and what they have yet to be sent.
+// The state that all connections share: who is here, which rooms they're in, and what they have
+// yet to be sent.
 import shared_state { SharedState, Table, Tx, Visitor }
 import tasks
+import ./commands { Command }
+import ./rooms { Message, Refusal, Room }
 
 const max_outbox_size = 64 << 10  // A player who falls further behind than this is disconnected.
+const max_rooms_listed = 20
 const output_added = tasks.Notify.new()
 
 // What a player has yet to be sent. If `is_last` is set, their connection ends after that.
 pub data Outbox { text: Text = "", is_last: Bool = false }
 
-data Guest { outbox: Outbox = Outbox {} }
+data Guest { outbox: Outbox = Outbox {}, room: Text? = none }
 
 pub shared port Shared = SharedState<Hall>
-pub type Hall { guests: Table<Text, Guest> = Table() }
 
-fn Hall.visit_tables(edit self, edit visitor: Visitor) { @guests.visit(edit visitor) }
+// A room lasts only while it has members, so the listener's limit on connections bounds both
+// tables.
+pub type Hall { guests: Table<Text, Guest> = Table(), rooms: Table<Text, Room> = Table() }
+
+fn Hall.visit_tables(edit self, edit visitor: Visitor) {
+  @guests.visit(edit visitor)
+  @rooms.visit(edit visitor)
+}
 
 pub fn new() -> SharedState<Hall> { shared_state.new(Hall {}, Hall.visit_tables) }
 
@@ -24,7 +34,55 @@ pub fn Hall.arrive(edit self, name: Str) -> Bool {
   true
 }
 
-pub fn Hall.depart(edit self, name: Str) { @guests.remove(name) }
+pub fn Hall.depart(edit self, edit tx: Tx, name: Str) {
+  if @guests.at(name).room is some(room_name) { @leave(edit tx, name, room_name) }
+  @guests.remove(name)
+}
+
+// A command that's refused fails with the reason, which is worded for the player.
+pub fn Hall.run(edit self, edit tx: Tx, name: Str, command: Command) {
+  match command {
+    :help => @tell(edit tx, name, commands.help)
+    :rooms => @tell(edit tx, name, @open_rooms())
+    :join(room_name) => @join(edit tx, name, room_name)
+    :leave => {
+      @leave(edit tx, name, @room_of(name))
+      @tell(edit tx, name, "You've left the room.")
+    }
+  }
+}
+
+fn Hall.room_of(self, name: Str) -> Text { @guests.at(name).room else fail Refusal.not_in_room }
+
+fn Hall.open_rooms(self) -> Text {
+  open = @rooms.keys_where((_, room) => room.refusal_to_join() is none).sorted()
+  if open.is_empty() {
+    return "No room has a free seat. Type `join ROOM` to open one."
+  }
+
+  var lines = open.first_items(max_rooms_listed)
+    .map(room_name => "{room_name}: {@rooms.at(room_name).members.join(", ")}")
+  if open.size > max_rooms_listed { lines.push("...and {open.size - max_rooms_listed} more.") }
+  lines.join("\n")
+}
+
+fn Hall.join(edit self, edit tx: Tx, name: Str, room_name: Str) {
+  if @guests.at(name).room is not none { fail Refusal.already_in_room }
+  messages = @rooms.get_or_insert(room_name, Room()).join(name)
+  @guests.at_to_edit(name).room = room_name
+  @deliver(edit tx, messages)
+}
+
+fn Hall.leave(edit self, edit tx: Tx, name: Str, room_name: Str) {
+  messages = @rooms.at_to_edit(room_name).leave(name)
+  if @rooms.at(room_name).members.is_empty() { @rooms.remove(room_name) }
+  @guests.at_to_edit(name).room = none
+  @deliver(edit tx, messages)
+}
+
+fn Hall.deliver(edit self, edit tx: Tx, messages: [Message]) {
+  for message in messages { @tell(edit tx, message.to, message.text) }
+}
 
 // Queues one or more lines for a player. `text` has no final newline.
 pub fn Hall.tell(edit self, edit tx: Tx, name: Str, text: Str) {

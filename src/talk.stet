@@ -3,10 +3,10 @@ import net
 import shared_state
 import tasks
 import server/listener
+import ./commands
 import ./hall { Shared }
 
 const max_line_size = 512
-const max_name_size = 12
 
 pub const options: listener.Options = listener.Options {
   shutdown_timeout: 4s,
@@ -18,14 +18,14 @@ pub const options: listener.Options = listener.Options {
 unique type Presence { name: Text } cleanup depart(name)
 
 fn depart(name: Str) {
-  shared_state.change(Shared, (state, _) => state.depart(name))
+  shared_state.change(Shared, (state, tx) => state.depart(edit tx, name))
 }
 
 pub fn handle_connection(edit connection: listener.Connection) {
   connection.send("Welcome to Ask the Other Doorkeeper.\n")
   presence = sign_in(edit connection)
   name = presence.name
-  connection.send("Hello, {name}.\n")
+  connection.send("Hello, {name}. Type `join ROOM` to play, or `help`.\n")
 
   // A player may listen for a long time. TCP keepalive drops a dead one.
   connection.read_timeout = connection.idle_timeout
@@ -37,7 +37,17 @@ pub fn handle_connection(edit connection: listener.Connection) {
 
     line = read_command(edit connection, name) else continue
     if line == "quit" { return connection.send("Goodbye.\n") }
-    shared_state.change(Shared, (state, tx) => state.tell(edit tx, name, "! That isn't a command."))
+    if line != "" { run_command(name, line) }
+  }
+}
+
+fn run_command(name: Str, line: Str) {
+  shared_state.change(
+    Shared,
+    (state, tx) => state.run(edit tx, name, commands.parse(line)),
+  ) catch e {
+    refusal = "! {e}"
+    shared_state.change(Shared, (state, tx) => state.tell(edit tx, name, refusal))
   }
 }
 
@@ -46,8 +56,8 @@ fn sign_in(edit connection: listener.Connection) -> Presence {
     connection.send("What's your name?\n")
     connection.mark_idle()
     name = normalize(connection.read_line(max_line_size))
-    if not is_name(name) {
-      connection.send("! A name is 1 to {max_name_size} letters or digits.\n")
+    if not commands.is_name(name) {
+      connection.send("! {commands.name_rule}\n")
     } else if shared_state.change(Shared, (state, _) => state.arrive(name)) {
       return Presence { name }
     } else {
@@ -74,11 +84,6 @@ fn read_command(edit connection: listener.Connection, name: Str) -> Text? {
 }
 
 fn normalize(line: [u8]) -> Text { line.utf8_lossy().trim().lower_ascii() }
-
-// Other players see a name, so it mustn't be able to pass for a message or control a terminal.
-fn is_name(name: Str) -> Bool {
-  1 <= name.size <= max_name_size and name.bytes.all(byte => byte is 'a'..='z' | '0'..='9')
-}
 
 // The listener calls this whenever a connection ends, unless handle_connection returned normally.
 pub fn send_goodbye(socket: net.Conn, reason: listener.EndReason) {
