@@ -1,4 +1,6 @@
 // The commands that a player can type.
+import ./grammar
+import ./keepers { Keeper }
 
 const max_name_size = 12
 pub const name_rule = "A name is 1 to 12 letters or digits."
@@ -9,11 +11,14 @@ pub fn is_name(name: Str) -> Bool {
   1 <= name.size <= max_name_size and name.bytes.all(byte => byte is 'a'..='z' | '0'..='9')
 }
 
-pub type Command = help | rooms | join(room: Text) | leave
+// A question stays as text until it reaches the game, which knows what day it is.
+pub type Move = ask(question: Text) | pass | choose(door: Keeper)
+pub type Command = help | rules | rooms | join(room: Text) | leave | start | log | play(Move)
 
 pub table BadCommand | message: Str {
   unknown            | "That isn't a command. Type `help` for the list."
   bad_room           | "Type `join ROOM`, where ROOM is 1 to 12 letters or digits."
+  bad_door           | "Type `choose KEEPER`, where KEEPER is Ash, Birch, Cedar, Dogwood or Elm."
 }
 
 pub BadCommand is Shown {
@@ -22,19 +27,33 @@ pub BadCommand is Shown {
 
 // `line` is in lower case.
 pub fn parse(line: Str) -> Command {
-  match line.words().list() {
+  words = line.words().list()
+  match words {
     ["help"] => :help
+    ["rules"] => :rules
     ["rooms"] => :rooms
     ["join", room] if is_name(room) => :join(room)
     ["join", ..] => fail BadCommand.bad_room
     ["leave"] => :leave
+    ["start"] => :start
+    ["log"] => :log
+    ["ask", ..] => :play(:ask(words[1..].join(" ")))
+    ["pass"] => :play(:pass)
+    ["choose", door] if grammar.parse_keeper(door) is some(keeper) => :play(:choose(keeper))
+    ["choose", ..] => fail BadCommand.bad_door
     else => fail BadCommand.unknown
   }
 }
 
 pub const help = """
-  rooms         list the rooms that have a free seat
-  join ROOM     enter a room, or open a new one
-  leave         leave the room
-  quit          disconnect
+  rules          how to play, and how to build a question
+  rooms          list the rooms that have a free seat
+  join ROOM      enter a room, or open a new one
+  start          begin a game with everyone in the room (alone, it's practice)
+  ask ...        on your turn: ask ash whether birch says elm leads out
+  pass           give up your turn
+  choose KEEPER  pick that keeper's door, at any time, once and for all
+  log            show your fact and every answer so far
+  leave          leave the room, and any game in it
+  quit           disconnect
   """

@@ -52,7 +52,15 @@ spec fn keeps_choices(before: [Player], after: [Player]) -> Bool {
   }
 }
 
-pub type Refusal = not_your_turn | already_chosen | game_over
+pub table Refusal | message: Str {
+  not_your_turn   | "It isn't your turn."
+  already_chosen  | "You've already chosen a door."
+  game_over       | "The game is over."
+}
+
+pub Refusal is Shown {
+  fn text(self) -> Text { @message }
+}
 
 pub fn Game.new(secret: Arrangement, names: [Text], edit rng: random.Rng) -> Game {
   require 1 <= names.size <= max_players

@@ -17,6 +17,15 @@ pub data Question { keeper: Keeper, inner: Statement }
 
 pub type Mistake = expected(what: Text) | too_deep
 
+pub Mistake is Shown {
+  fn text(self) -> Text {
+    match self {
+      :expected(what) => "I expected {what}. Type `rules` for the grammar."
+      :too_deep => "A question can use `says` at most {max_nesting} times."
+    }
+  }
+}
+
 // A keeper's name or initial, in lower case.
 pub fn parse_keeper(word: Str) -> Keeper? {
   for keeper in Keeper.all {

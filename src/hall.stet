@@ -3,6 +3,7 @@
 import shared_state { SharedState, Table, Tx, Visitor }
 import tasks
 import ./commands { Command }
+import ./narration
 import ./rooms { Message, Refusal, Room }
 
 const max_outbox_size = 64 << 10  // A player who falls further behind than this is disconnected.
@@ -43,12 +44,16 @@ pub fn Hall.depart(edit self, edit tx: Tx, name: Str) {
 pub fn Hall.run(edit self, edit tx: Tx, name: Str, command: Command) {
   match command {
     :help => @tell(edit tx, name, commands.help)
+    :rules => @tell(edit tx, name, narration.rules)
     :rooms => @tell(edit tx, name, @open_rooms())
     :join(room_name) => @join(edit tx, name, room_name)
     :leave => {
       @leave(edit tx, name, @room_of(name))
       @tell(edit tx, name, "You've left the room.")
     }
+    :start => @deliver(edit tx, @rooms.at_to_edit(@room_of(name)).start())
+    :log => @tell(edit tx, name, @rooms.at(@room_of(name)).log(name))
+    :play(move) => @deliver(edit tx, @rooms.at_to_edit(@room_of(name)).play(name, move))
   }
 }
 

@@ -1,15 +1,24 @@
 // One room, and what each of its members is told. A room only returns its messages, and the hall
 // delivers them.
-import ./games
+import random
+import ./commands { Move }
+import ./games { Game, Seat }
+import ./grammar
+import ./keepers
+import ./narration
 
 pub data Message { to: Text, text: Text }
 
-pub type Room { pub readonly members: List<Text> = [] }
+// Nobody can join during a game, so each member then has a seat in it. A game is dropped as soon as
+// it's over.
+pub type Room { pub readonly members: List<Text> = [], game: Game? = none }
 
 pub table Refusal | message: Str {
   not_in_room     | "You aren't in a room. Type `join ROOM`."
   already_in_room | "You're already in a room. Type `leave` first."
   room_full       | "That room is full."
+  game_under_way  | "A game is under way in that room."
+  no_game         | "No game is under way. Type `start`."
 }
 
 pub Refusal is Shown {
@@ -20,17 +29,90 @@ pub fn Room.new() -> Room { Room {} }
 
 fn Room.tell_all(self, text: Str) -> List<Message> { @members.map(to => Message { to, text }) }
 
+// Gives each member the text that's meant for their seat.
+fn Room.tell_each(self, game: Game, text_for: fn(Seat) -> Text) -> List<Message> {
+  @members.map(to => Message { to, text: text_for(seat_of(game, to)) })
+}
+
+fn seat_of(game: Game, name: Str) -> Seat {
+  game.names().find(name) else panic("each member has a seat")
+}
+
 pub fn Room.refusal_to_join(self) -> Refusal? {
+  if @game is not none { return :game_under_way }
   if @members.size >= games.max_players { :room_full } else { none }
 }
 
 pub fn Room.join(edit self, name: Str) -> List<Message> {
   if @refusal_to_join() is some(refusal) { fail refusal }
   @members.push(name)
-  @tell_all("{name} is here. In this room: {@members.join(", ")}.")
+  @tell_all("{name} is here. In this room: {@members.join(", ")}. Type `start` to begin.")
 }
 
 pub fn Room.leave(edit self, name: Str) -> List<Message> {
   @members.retain(member => member != name)
-  @tell_all("{name} has left.")
+  news = @tell_all("{name} has left.")
+  edit game = @game else return news
+  seat = seat_of(game, name)
+  ends_turn = game.asker() == seat
+  game.leave(seat)
+  news + @carry_on(ends_turn)
+}
+
+pub fn Room.start(edit self) -> List<Message> {
+  if @game is not none { fail Refusal.game_under_way }
+  var rng = random.new(Random.bytes(8).load_le64(0))
+  game = Game(keepers.random_arrangement(), @members, edit rng)
+  news = @tell_all(narration.opening(game))
+    + @tell_each(game, seat => narration.private_fact(game, seat))
+  @game = game
+
+  // Asking first is an advantage, so it goes round.
+  first = @members.remove(0)
+  @members.push(first)
+  news + @carry_on(is_new_turn: true)
+}
+
+pub fn Room.log(self, name: Str) -> Text {
+  game = @game else fail Refusal.no_game
+  narration.log(game, seat_of(game, name))
+}
+
+pub fn Room.play(edit self, name: Str, move: Move) -> List<Message> {
+  edit game = @game else fail Refusal.no_game
+  seat = seat_of(game, name)
+  ends_turn = game.asker() == seat
+  news = match move {
+    :ask(text) => {
+      question = grammar.parse_question(text, game.day())
+      clue = game.ask(seat, question.keeper, question.inner)
+      @tell_all(narration.exchange(name, clue))
+    }
+    :pass => {
+      game.pass(seat)
+      @tell_all("{name} passes.")
+    }
+    :choose(door) => {
+      game.choose(seat, door)
+      own = "You choose {door.title}'s door."
+      @members.map(to => Message {
+        to,
+        text: if to == name { own } else { "{name} has chosen a door." },
+      })
+    }
+  }
+
+  news + @carry_on(ends_turn)
+}
+
+// After any change to the game, this ends it if it's over, or else announces a new turn.
+fn Room.carry_on(edit self, is_new_turn: Bool) -> List<Message> {
+  game = @game else panic("a game is under way")
+  if game.reveal() is some(record) {
+    @game = none
+    return @tell_all("The game is over. {record.secret.exit.title}'s door leads out.")
+  }
+
+  if not is_new_turn { return [] }
+  @tell_each(game, seat => narration.prompt(game, seat))
 }

@@ -25,7 +25,7 @@ pub fn handle_connection(edit connection: listener.Connection) {
   connection.send("Welcome to Ask the Other Doorkeeper.\n")
   presence = sign_in(edit connection)
   name = presence.name
-  connection.send("Hello, {name}. Type `join ROOM` to play, or `help`.\n")
+  connection.send("Hello, {name}. Type `rules`, `help`, or `join ROOM` to play.\n")
 
   // A player may listen for a long time. TCP keepalive drops a dead one.
   connection.read_timeout = connection.idle_timeout
