@@ -201,3 +201,63 @@ test "when everyone acts at once, one game starts, and all hear the same story" 
     }
   })
 }
+
+const keeper_names = ["Ash", "Birch", "Cedar", "Dogwood", "Elm"]
+
+// Reads off a game's ending whether a keeper lied on a day, as a player would.
+fn lied(ending: Str, keeper: Str, day: Int) -> Bool {
+  cycles = ending.cut_text("The cycles were: ").1 else panic("no cycles")
+  rest = cycles.cut_text("{keeper} ").1 else panic("no such keeper")
+  pattern = rest[..rest.skip(0, ascii_set("LT"))]
+  pattern[(day + 5) % pattern.size] == 'L'
+}
+
+test "the answers and facts that players heard agree with the secrets shown at the end"
+    with scenarios {
+  with_server(() => {
+    names = ["ann", "bob"]
+    facts = start_game("attic", names)
+    answers = List.filled_by(8, turn => {
+      door = keeper_names[turn % 5]
+      reply = send(names[turn % 2], "ask a whether b would say c said yesterday {door} leads out")
+      heard = reply.cut_text("Day {turn + 1}: ").1 else panic("no answer")
+      heard.contains("Ash says YES.")
+    })
+
+    expect receive("ann").ends_with("It's the last chance to choose.\n")
+    _ = send("ann", "choose ash")
+    ending = send("bob", "choose ash")
+
+    for seat, name in names { expect ending.contains("{name}'s fact: {facts[seat]}\n") }
+    for turn, answer in answers {
+      day = turn + 1
+      is_exit = ending.contains("{keeper_names[turn % 5]}'s door leads out.")
+      cedar_said = is_exit != lied(ending, "Cedar", day - 1)
+      birch_would_say = cedar_said != lied(ending, "Birch", day)
+      expect answer == (birch_would_say != lied(ending, "Ash", day))
+    }
+  })
+}
+
+test "players who follow open questions to the exit share the win" with scenarios {
+  with_server(() => {
+    names = ["ann", "bob"]
+    _ = start_game("attic", names)
+    var exit = "Elm", days = 0
+    for door in keeper_names[..4] {
+      reply = send(names[days % 2], "ask ash whether ash says {door} leads out")
+      days += 1
+      if reply.contains("Ash says YES.") {
+        exit = door
+        break
+      }
+    }
+
+    _ = send("bob", "choose {exit}")
+    ending = send("ann", "choose {exit}")
+    expect ending.contains(
+      "ann knew after day {days}, and chose {exit} on day {days + 1}: a deduction."
+    )
+    expect ending.ends_with("ann and bob share the win! Type `start` to play again.\n")
+  })
+}

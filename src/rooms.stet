@@ -2,6 +2,7 @@
 // delivers them.
 import random
 import ./commands { Move }
+import ./ending
 import ./games { Game, Seat }
 import ./grammar
 import ./keepers
@@ -110,7 +111,7 @@ fn Room.carry_on(edit self, is_new_turn: Bool) -> List<Message> {
   game = @game else panic("a game is under way")
   if game.reveal() is some(record) {
     @game = none
-    return @tell_all("The game is over. {record.secret.exit.title}'s door leads out.")
+    return @tell_all(ending.text(record))
   }
 
   if not is_new_turn { return [] }

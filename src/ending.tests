@@ -1,0 +1,42 @@
+import random
+import ./games { Game }
+import ./grammar
+
+fn Game.ask_in_words(edit self, seat: Size, words: Str) {
+  question = grammar.parse_question(words, @day())
+  _ = @ask(seat, question.keeper, question.inner)
+}
+
+test "the reveal shows the secrets, each player's evidence day by day, and the winner" {
+  var rng = random.new(1)
+  secret = Arrangement { cycles: [:lt, :tl, :ltt, :tlt, :ttl], exit: :elm }
+  var game = Game.new(secret, ["ann", "bob", "cy", "di"], edit rng)
+  game.choose(3, :elm)
+  game.ask_in_words(0, "a a says b or e leads out")
+  game.leave(2)
+  game.ask_in_words(1, "a a says e leads out")
+  game.choose(0, :ash)
+  game.choose(1, :elm)
+
+  expect text(game.reveal() else panic("the game is over")) == """
+    The game is over. Elm's door leads out.
+    The cycles were: Ash LT, Birch TL, Cedar LTT, Dogwood TLT, Elm TTL.
+    ann's fact: On day 5, Elm tells the truth.
+    bob's fact: On day 6, Ash would say yes if asked whether Cedar or Elm leads out.
+    cy's fact: On day 6, Birch would say yes if asked whether Ash or Dogwood leads out.
+    di's fact: On day 1, Cedar lies.
+
+    The doors that each one's evidence left open:
+                  ann    bob    cy     di     (no fact)
+    at the start  ABCDE  ABCDE  ABCDE  ABCDE  ABCDE
+    after day 1   .B..E  .B..E  .B..E  .B..E  .B..E
+    after day 2   ....E  ....E  gone   ....E  ....E
+
+    ann knew after day 2, and chose Ash on day 3: the wrong door.
+    bob knew after day 2, and chose Elm on day 3: a deduction.
+    cy never had enough evidence, and didn't choose.
+    di knew after day 2, and chose Elm on day 1: a lucky guess.
+    A listener with no fact knew after day 2.
+    bob wins! Type `start` to play again.
+    """
+}
