@@ -19,14 +19,20 @@ pub shared port Shared = SharedState<Hall>
 
 // A room lasts only while it has members, so the listener's limit on connections bounds both
 // tables.
-pub type Hall { guests: Table<Text, Guest> = Table(), rooms: Table<Text, Room> = Table() }
+pub type Hall {
+  turn_time: Duration,
+  guests: Table<Text, Guest> = Table(),
+  rooms: Table<Text, Room> = Table(),
+}
 
 fn Hall.visit_tables(edit self, edit visitor: Visitor) {
   @guests.visit(edit visitor)
   @rooms.visit(edit visitor)
 }
 
-pub fn new() -> SharedState<Hall> { shared_state.new(Hall {}, Hall.visit_tables) }
+pub fn new(turn_time: Duration) -> SharedState<Hall> {
+  shared_state.new(Hall { turn_time }, Hall.visit_tables)
+}
 
 // Returns false if somebody here already has the name.
 pub fn Hall.arrive(edit self, name: Str) -> Bool {
@@ -57,6 +63,16 @@ pub fn Hall.run(edit self, edit tx: Tx, name: Str, command: Command) {
   }
 }
 
+pub fn Hall.overdue_rooms(self, now: MonotonicTime) -> List<Text> {
+  @rooms.keys_where((_, room) => room.is_overdue(now))
+}
+
+// Does nothing if a player has acted, or everyone has left, since the room was found overdue.
+pub fn Hall.time_out(edit self, edit tx: Tx, room_name: Str, now: MonotonicTime) {
+  edit room = @rooms.get_to_edit(room_name) else return
+  if room.is_overdue(now) { @deliver(edit tx, room.time_out()) }
+}
+
 fn Hall.room_of(self, name: Str) -> Text { @guests.at(name).room else fail Refusal.not_in_room }
 
 fn Hall.open_rooms(self) -> Text {
@@ -73,7 +89,7 @@ fn Hall.open_rooms(self) -> Text {
 
 fn Hall.join(edit self, edit tx: Tx, name: Str, room_name: Str) {
   if @guests.at(name).room is not none { fail Refusal.already_in_room }
-  messages = @rooms.get_or_insert(room_name, Room()).join(name)
+  messages = @rooms.get_or_insert(room_name, Room(@turn_time)).join(name)
   @guests.at_to_edit(name).room = room_name
   @deliver(edit tx, messages)
 }

@@ -1,7 +1,7 @@
 // These tests run the real main on a simulated network and clock, so a wait takes no time and a
 // race can be repeated.
 import tasks
-import server/scenarios { checkpoint, close, send_sigterm, write_bytes }
+import server/scenarios { checkpoint, close, send_sigterm, wait, write_bytes }
 
 fn with_server(scenario: fn()) {
   scenarios.run(main, settings: ["--listen", "127.0.0.1:8090"], scenario)
@@ -259,5 +259,48 @@ test "players who follow open questions to the exit share the win" with scenario
       "ann knew after day {days}, and chose {exit} on day {days + 1}: a deduction."
     )
     expect ending.ends_with("ann and bob share the win! Type `start` to play again.\n")
+  })
+}
+
+test "a silent player loses their turn, and a silent game still ends" with scenarios {
+  with_server(() => {
+    _ = start_game("attic", ["ann", "bob"])
+    wait(175s)
+    expect receive("bob") == ""
+    wait(6s)
+    expect receive("bob").starts_with("ann ran out of time.\nIt's day 1, and your turn")
+
+    wait(7 * 181s)
+    expect receive("bob").ends_with("It's the last chance to choose.\n")
+    wait(181s)
+    ending = receive("bob")
+    expect ending.starts_with("Time is up.\nThe game is over.")
+    expect ending.contains("ann never had enough evidence, and didn't choose.")
+    expect ending.contains("Nobody deduced the exit, so nobody wins.")
+
+    wait(1h)
+    expect receive("bob") == ""
+  })
+}
+
+test "only a new turn restarts the clock" with scenarios {
+  with_server(() => {
+    _ = start_game("attic", ["ann", "bob", "cy"])
+    wait(2m)
+    _ = send("ann", "pass")
+    wait(2m)
+    expect not send("bob", "ask nonsense\nlog").contains("ran out of time")
+    _ = send("cy", "choose elm")
+    wait(61s)
+    expect receive("bob").contains("bob ran out of time.")
+  })
+}
+
+test "the time for a turn can be set" with scenarios {
+  scenarios.run(main, settings: ["--listen", "127.0.0.1:8090", "--turn-time", "20s"], () => {
+    gather("attic", ["ann"])
+    expect send("ann", "start").contains("Each turn has a limit of 20s.")
+    wait(21s)
+    expect receive("ann").starts_with("ann ran out of time.")
   })
 }

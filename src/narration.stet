@@ -41,8 +41,9 @@ pub fn fact(known: Fact) -> Text {
   "On day {known.speaker.day}, {keeper} {what}."
 }
 
-pub fn opening(game: Game) -> Text {
-  "A new game begins. Order of turns: {game.names().join(", ")}. Type `rules` for how to ask."
+pub fn opening(game: Game, turn_time: Duration) -> Text {
+  "A new game begins. Order of turns: {game.names().join(", ")}.\n"
+    + "Each turn has a limit of {turn_time}. Type `rules` for how to ask."
 }
 
 pub fn private_fact(game: Game, seat: Seat) -> Text { "Only you know: {fact(game.fact(seat))}" }

@@ -12,7 +12,12 @@ pub data Message { to: Text, text: Text }
 
 // Nobody can join during a game, so each member then has a seat in it. A game is dropped as soon as
 // it's over.
-pub type Room { pub readonly members: List<Text> = [], game: Game? = none }
+pub type Room {
+  pub readonly members: List<Text> = [],
+  turn_time: Duration,
+  game: Game? = none,
+  deadline: MonotonicTime? = none,  // when the game's current turn, or its last chance, ends
+}
 
 pub table Refusal | message: Str {
   not_in_room     | "You aren't in a room. Type `join ROOM`."
@@ -26,7 +31,7 @@ pub Refusal is Shown {
   fn text(self) -> Text { @message }
 }
 
-pub fn Room.new() -> Room { Room {} }
+pub fn Room.new(turn_time: Duration) -> Room { Room { turn_time } }
 
 fn Room.tell_all(self, text: Str) -> List<Message> { @members.map(to => Message { to, text }) }
 
@@ -64,7 +69,7 @@ pub fn Room.start(edit self) -> List<Message> {
   if @game is not none { fail Refusal.game_under_way }
   var rng = random.new(Random.bytes(8).load_le64(0))
   game = Game(keepers.random_arrangement(), @members, edit rng)
-  news = @tell_all(narration.opening(game))
+  news = @tell_all(narration.opening(game, @turn_time))
     + @tell_each(game, seat => narration.private_fact(game, seat))
   @game = game
 
@@ -106,14 +111,32 @@ pub fn Room.play(edit self, name: Str, move: Move) -> List<Message> {
   news + @carry_on(ends_turn)
 }
 
-// After any change to the game, this ends it if it's over, or else announces a new turn.
+pub fn Room.is_overdue(self, now: MonotonicTime) -> Bool {
+  @deadline is some(deadline) and now >= deadline
+}
+
+pub fn Room.time_out(edit self) -> List<Message> {
+  edit game = @game else panic("only a room with a game has a deadline")
+  news = if game.asker() is some(seat) {
+    "{game.name(seat)} ran out of time."
+  } else {
+    "Time is up."
+  }
+
+  game.time_out()
+  @tell_all(news) + @carry_on(is_new_turn: true)
+}
+
+// After any change to the game, this ends it if it's over, or else begins a new turn.
 fn Room.carry_on(edit self, is_new_turn: Bool) -> List<Message> {
   game = @game else panic("a game is under way")
   if game.reveal() is some(record) {
     @game = none
+    @deadline = none
     return @tell_all(ending.text(record))
   }
 
   if not is_new_turn { return [] }
+  @deadline = Clock.monotonic() + @turn_time
   @tell_each(game, seat => narration.prompt(game, seat))
 }
