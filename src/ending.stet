@@ -74,6 +74,6 @@ fn winners(standings: [Standing]) -> Text {
   match names {
     [] => "Nobody deduced the exit, so nobody wins."
     [name] => "{name} wins!"
-    else => "{names.join(" and ")} share the win!"
+    [.., last] => "{names[..names.size - 1].join(", ")} and {last} share the win!"
   }
 }

@@ -40,3 +40,13 @@ test "the reveal shows the secrets, each player's evidence day by day, and the w
     bob wins! Type `start` to play again.
     """
 }
+
+test "three winners are listed as in a sentence" {
+  var rng = random.new(1)
+  secret = Arrangement { cycles: [:lt, :tl, :ltt, :tlt, :ttl], exit: :elm }
+  var game = Game.new(secret, ["ann", "bob", "cy"], edit rng)
+  game.ask_in_words(0, "a a says e leads out")
+  for seat in 0..3 { game.choose(seat, :elm) }
+  expect text(game.reveal() else panic("the game is over"))
+    .contains("ann, bob and cy share the win!")
+}
