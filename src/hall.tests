@@ -1,0 +1,91 @@
+const names = ["ann", "bob", "cy"]
+
+type Action =
+  | join_attic
+  | join_cellar
+  | leave
+  | start
+  | ask
+  | pass
+  | choose
+  | log
+  | wait
+  | reconnect
+
+data Step { who: u8, action: Action }
+
+fn line_for(action: Action) -> Str? {
+  match action {
+    :join_attic => "join attic"
+    :join_cellar => "join cellar"
+    :leave => "leave"
+    :start => "start"
+    :ask => "ask ash whether birch said yesterday elm leads out"
+    :pass => "pass"
+    :choose => "choose elm"
+    :log => "log"
+    :wait | :reconnect => none
+  }
+}
+
+// As in the server, a refused command leaves the hall as it was.
+fn Hall.type_line(edit self, name: Str, line: Str) {
+  var draft = copy self, tx = Tx.for_test()
+  draft.run(edit tx, name, commands.parse(line)) catch _ { return }
+  self = draft
+}
+
+// Everyone is in the attic, and a game has begun.
+fn busy_hall() -> Hall {
+  var hall = Hall { turn_time: 1m }
+  for name in names {
+    _ = hall.arrive(name)
+    hall.type_line(name, "join attic")
+  }
+
+  hall.type_line("ann", "start")
+  hall
+}
+
+test "whatever players do, rooms and guests agree, and nothing is left behind" (steps: List<Step>) {
+  var hall = busy_hall(), tx = Tx.for_test()
+  for step in steps {
+    name = names[step.who % 3]
+    if line_for(step.action) is some(line) { hall.type_line(name, line) }
+    if step.action == :wait { hall.time_out(edit tx, "attic", Clock.monotonic() + 1m) }
+    if step.action == :reconnect {
+      hall.depart(edit tx, name)
+      expect hall.arrive(name)
+    }
+
+    for guest in names {
+      rooms_with_guest = hall.rooms.keys_where((_, room) => room.members.has(guest))
+      expect rooms_with_guest.size <= 1 and rooms_with_guest.first() == hall.guests.at(guest).room
+    }
+  }
+
+  for name in names { hall.depart(edit tx, name) }
+  expect hall.rooms.is_empty() and hall.guests.is_empty()
+}
+
+test "no line crashes a game" (line: Text) {
+  var hall = busy_hall()
+  for start in ["", "ask ", "ask ash whether elm lies on day ", "choose ", "join "] {
+    hall.type_line("ann", start + line)
+  }
+}
+
+test "the farthest days can be asked about" {
+  var hall = busy_hall()
+  hall.type_line("ann", "ask a b says on day {Int.min_value()} c lies on day {Int.max_value()}")
+  expect hall.take_outbox("bob").text.contains("Day 1: ann asks Ash")
+}
+
+test "a player who stops reading is dropped, and their outbox stays bounded" {
+  var hall = busy_hall()
+  for _ in 0..200 { hall.type_line("ann", "rules") }
+  outbox = hall.take_outbox("ann")
+  expect outbox.is_last and outbox.text.ends_with("You fell too far behind.\n")
+  expect outbox.text.size <= max_outbox_size + 100
+  expect not hall.take_outbox("bob").is_last
+}
