@@ -119,6 +119,16 @@ pub fn Game.ask(edit self, seat: Seat, keeper: Keeper, inner: Statement) -> Clue
   claim if fails { self == old self }
   claim if succeeds { @record.answers == (old self).record.answers + [result] }
   claim if succeeds { @turns == (old self).turns[1..] }
+
+  // What's recorded is the question that was asked, with the keeper's answer on that day.
+  claim if succeeds {
+    result.statement.topic == inner.topic
+      and result.statement.speakers.first() is some(first)
+      and first.keeper == keeper
+      and first.day == (old self).day()
+      and result.statement.speakers[1..] == inner.speakers
+  }
+
   claim if succeeds {
     result.is_true
       == (is_so(@record.secret, inner.speakers, inner.topic)

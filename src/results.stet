@@ -46,6 +46,8 @@ pub fn eavesdropper(record: Record) -> Knowledge { knowledge_from([], record.ans
 pub fn standing(record: Record, seat: Seat) -> Standing {
   require seat < record.players.size
 
+  claim result.player == record.players[seat]
+
   // A player is said to have known from the very answer that settled the exit for them.
   claim every heard in 0..=heard_in_all(record, seat) {
     (result.knowledge.knew_after is some(needed) and needed <= heard)
@@ -91,8 +93,12 @@ pub fn has_won(contender: Standing, standings: [Standing]) -> Bool {
   // A guess never wins, and nor does a deduction that came on a later day than somebody else's.
   claim if result { contender.outcome == :deduced }
   claim every rival in standings {
-    if result and rival.finish() is some(theirs) and contender.player.choice is some(choice) {
-      choice.heard <= theirs.0
+    if result
+        and rival.outcome == :deduced
+        and rival.knowledge.knew_after is not none
+        and rival.player.choice is some(theirs)
+        and contender.player.choice is some(choice) {
+      choice.heard <= theirs.heard
     }
   }
 
