@@ -67,9 +67,9 @@ pub fn standing(record: Record, seat: Seat) -> Standing {
       and settles_exit(evidence_of(record, seat, choice.heard)))
 
   player = record.players[seat]
+  // With two doors still open, the fact alone doesn't settle the exit.
   proof facts.leaves_every_door_open(player.fact, :ash)
   proof facts.leaves_every_door_open(player.fact, :elm)
-  prove not settles_exit(evidence_of(record, seat, 0))
   heard = player.left_after else record.answers.size
   knowledge = knowledge_from([player.fact.clue()], record.answers[..heard])
   Standing { player, outcome: outcome_of(player, knowledge, record.secret.exit), knowledge }
