@@ -16,3 +16,20 @@
 5. Only the player whose turn it is can ask. Everyone hears the answer, and one day passes.
 6. My choice is final, and a guess never beats a deduction.
 7. A player who goes silent or disconnects can't hold up the game for good.
+
+## Other rules that a player would notice
+- Of those who deduce the exit on the same day, whoever knew first wins. If that ties too, they share.
+- Only a question advances the day. A pass or a timeout just uses up the turn.
+- A question that can't be read costs nothing, but the turn's clock keeps running.
+- Cycles run backward too, so "yesterday" on day 1 is day 0, and any whole number is a day.
+- The others are told when a player chooses, but not what. That player has no more turns.
+- After the last turn, those who haven't chosen get one more turn's time to do so.
+- Leaving or disconnecting gives up the seat for good. A choice that was already made still stands,
+  and later answers aren't counted as that player's evidence.
+- Any member can start a game, and nobody can join a room during one. The first turn moves to the
+  next member with each game.
+- Names of players and rooms are 1 to 12 ASCII letters or digits. Case is ignored everywhere.
+- A refusal begins with `! `. A line over 512 bytes is refused, and at the name prompt it ends the
+  connection, as does a minute of silence there.
+- A player who falls 64 KB behind in reading is disconnected.
+- `rooms` lists at most 20 rooms.
