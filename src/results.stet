@@ -67,6 +67,7 @@ pub fn standing(record: Record, seat: Seat) -> Standing {
       and settles_exit(evidence_of(record, seat, choice.heard)))
 
   player = record.players[seat]
+
   // With two doors still open, the fact alone doesn't settle the exit.
   proof facts.leaves_every_door_open(player.fact, :ash)
   proof facts.leaves_every_door_open(player.fact, :elm)
