@@ -14,6 +14,19 @@ pub type Subject = habit | rumor(first: Keeper, second: Keeper)
 
 pub data Fact { speaker: Speaker, subject: Subject, is_true: Bool }
 
+// What a fact's sentence tells its holder. This doesn't use `statement_about`, which dealing and
+// judging share, so a slip there can't change what the claims mean.
+pub spec fn is_true_of(fact: Fact, arrangement: Arrangement) -> Bool {
+  is_lying = arrangement.lies(fact.speaker.keeper, fact.speaker.day)
+  match fact.subject {
+    :habit => fact.is_true == is_lying
+    :rumor(first, second) => {
+      one_leads_out = arrangement.exit == first or arrangement.exit == second
+      fact.is_true == if is_lying { not one_leads_out } else { one_leads_out }
+    }
+  }
+}
+
 fn statement_about(speaker: Speaker, subject: Subject) -> Statement {
   match subject {
     :habit => Statement { speakers: [], topic: :lies(speaker.keeper, speaker.day) }
@@ -22,6 +35,11 @@ fn statement_about(speaker: Speaker, subject: Subject) -> Statement {
 }
 
 pub fn Fact.clue(self) -> Clue {
+  // A fact is judged to rule out just the arrangements of which it's false.
+  claim every arrangement: Arrangement {
+    fits(arrangement, [result]) == is_true_of(self, arrangement)
+  }
+
   Clue { statement: statement_about(@speaker, @subject), is_true: @is_true }
 }
 
@@ -40,6 +58,7 @@ pub fn deal(arrangement: Arrangement, player_count: Size, edit rng: random.Rng) 
   require player_count <= keeper_count
   claim result.size == player_count
   claim every fact in result { fits(arrangement, [fact.clue()]) }
+  claim every fact in result { is_true_of(fact, arrangement) }
   claim every i in 0..result.size, j in 0..i {
     result[i].speaker.keeper != result[j].speaker.keeper
   }

@@ -58,7 +58,15 @@ pub data Arrangement { cycles: [Cycle; keeper_count], exit: Keeper } where are_d
 
 pub fn Arrangement.cycle(self, keeper: Keeper) -> Cycle { @cycles[Int(keeper)] }
 
-pub fn Arrangement.lies(self, keeper: Keeper, day: Int) -> Bool { @cycle(keeper).lies_on(day) }
+pub fn Arrangement.lies(self, keeper: Keeper, day: Int) -> Bool {
+  // The code and the claims both rely on this, so it's tied to the pattern that players are shown.
+  claim {
+    pattern = @cycle(keeper).pattern
+    result == (pattern[(day - 1).floor_mod(pattern.size)] == 'L')
+  }
+
+  @cycle(keeper).lies_on(day)
+}
 
 // Each way to give the keepers cycles has a number, with one digit in base 8 for each keeper, so
 // that a search can visit them all.

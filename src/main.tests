@@ -112,6 +112,11 @@ test "a long list of rooms is cut short" with scenarios {
 // Starts a game, and returns each player's fact.
 fn start_game(room: Str, names: [Str]) -> List<Text> {
   gather(room, names)
+  deal(names)
+}
+
+// Starts a game among players who are in a room already, and returns each one's fact.
+fn deal(names: [Str]) -> List<Text> {
   openings = names.map(name => if name == names[0] { send(name, "start") } else { receive(name) })
   openings.map(opening => {
     [line] = opening.lines().filter(line => line.starts_with("Only you know: "))
@@ -212,6 +217,22 @@ fn lied(ending: Str, keeper: Str, day: Int) -> Bool {
   pattern[(day + 5) % pattern.size] == 'L'
 }
 
+// Reads a fact's sentence as a player would, and checks it against a game's ending.
+fn is_borne_out(fact: Str, ending: Str) -> Bool {
+  words = fact.words().map(word => word.trim_chars(ascii_set(",.")))
+  ["On", "day", day, keeper, ..] = words else panic("not a fact: {fact}")
+  is_lying = lied(ending, keeper, day.to_int() else panic("not a day: {day}"))
+  match words[4..] {
+    ["lies"] => is_lying
+    ["tells", "the", "truth"] => not is_lying
+    ["would", "say", answer, "if", "asked", "whether", first, "or", second, "leads", "out"] => {
+      is_exit = [first, second].any(door => ending.contains("{door}'s door leads out."))
+      answer == if is_exit != is_lying { "yes" } else { "no" }
+    }
+    else => panic("not a fact: {fact}")
+  }
+}
+
 test "the answers and facts that players heard agree with the secrets shown at the end"
     with scenarios {
   with_server(() => {
@@ -228,13 +249,47 @@ test "the answers and facts that players heard agree with the secrets shown at t
     _ = send("ann", "choose ash")
     ending = send("bob", "choose ash")
 
-    for seat, name in names { expect ending.contains("{name}'s fact: {facts[seat]}\n") }
+    for seat, name in names {
+      expect ending.contains("{name}'s fact: {facts[seat]}\n")
+      expect is_borne_out(facts[seat], ending)
+    }
+
     for turn, answer in answers {
       day = turn + 1
       is_exit = ending.contains("{keeper_names[turn % 5]}'s door leads out.")
       cedar_said = is_exit != lied(ending, "Cedar", day - 1)
       birch_would_say = cedar_said != lied(ending, "Birch", day)
       expect answer == (birch_would_say != lied(ending, "Ash", day))
+    }
+  })
+}
+
+// Everyone guesses, which ends the game. Returns its ending.
+fn finish_game(names: [Str]) -> Text {
+  replies = names.map(name => send(name, "choose ash"))
+  for name in names { _ = receive(name) }
+  replies[names.size - 1]
+}
+
+test "game after game, each player reads a true fact that's theirs alone" with scenarios {
+  with_server(() => {
+    names = ["a", "b", "c", "d", "e"]
+    gather("attic", names)
+    var dealt = List<Text>()
+    for _ in 0..6 {
+      facts = deal(names)
+      ending = finish_game(names)
+      expect Set.of(facts).size == 5
+      for seat, fact in facts {
+        expect ending.contains("{names[seat]}'s fact: {fact}\n")
+        expect is_borne_out(fact, ending)
+      }
+
+      dealt.append(facts)
+    }
+
+    for wording in ["lies.", "tells the truth.", "would say yes", "would say no"] {
+      expect dealt.any(fact => fact.contains(wording))
     }
   })
 }
