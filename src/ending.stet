@@ -70,7 +70,7 @@ fn verdict(standing: Standing) -> Text {
 }
 
 fn winners(standings: [Standing]) -> Text {
-  names = standings.filter(one => results.has_won(one, standings)).map(one => one.player.name)
+  names = results.winners(standings).map(one => one.player.name)
   match names {
     [] => "Nobody deduced the exit, so nobody wins."
     [name] => "{name} wins!"

@@ -12,7 +12,15 @@ pub data Knowledge {
   knew_after: Size?,               // the number of answers that it took to leave just one
 }
 
-pub data Standing { player: Player, knowledge: Knowledge, outcome: Outcome }
+pub type Standing {
+  pub readonly player: Player,
+  pub readonly knowledge: Knowledge,
+  pub readonly outcome: Outcome,
+}
+  // A player who deduced the exit both chose and knew.
+  claim if @outcome == :deduced {
+    @player.choice is not none and @knowledge.knew_after is not none
+  }
 
 // A player's evidence after some number of answers.
 spec fn evidence_of(record: Record, seat: Seat, heard: Int) -> [Clue] {
@@ -41,7 +49,18 @@ fn knowledge_from(starting: [Clue], answers: [Clue]) -> Knowledge {
 }
 
 // What somebody with no fact could have learned just by listening.
-pub fn eavesdropper(record: Record) -> Knowledge { knowledge_from([], record.answers) }
+pub fn eavesdropper(record: Record) -> Knowledge {
+  claim result.open_doors.size == record.answers.size + 1
+  claim every heard in 0..=record.answers.size, door: Keeper {
+    result.open_doors[heard].has(door) == evidence.could_lead_out(door, record.answers[..heard])
+  }
+
+  claim every heard in 0..=record.answers.size {
+    (result.knew_after is some(needed) and needed <= heard) == settles_exit(record.answers[..heard])
+  }
+
+  knowledge_from([], record.answers)
+}
 
 pub fn standing(record: Record, seat: Seat) -> Standing {
   require seat < record.players.size
@@ -57,6 +76,13 @@ pub fn standing(record: Record, seat: Seat) -> Standing {
   // Nobody knows from their fact alone, or from an answer that they didn't hear.
   claim if result.knowledge.knew_after is some(needed) { 1 <= needed <= heard_in_all(record, seat) }
 
+  // After each answer that they heard, the doors shown as open are just those that could lead out.
+  claim result.knowledge.open_doors.size == heard_in_all(record, seat) + 1
+  claim every heard in 0..=heard_in_all(record, seat), door: Keeper {
+    result.knowledge.open_doors[heard].has(door)
+      == evidence.could_lead_out(door, evidence_of(record, seat, heard))
+  }
+
   // Evidence never misleads: the real exit is never shown as ruled out.
   claim every doors in result.knowledge.open_doors { doors.has(record.secret.exit) }
 
@@ -65,6 +91,11 @@ pub fn standing(record: Record, seat: Seat) -> Standing {
     == (record.players[seat].choice is some(choice)
       and choice.door == record.secret.exit
       and settles_exit(evidence_of(record, seat, choice.heard)))
+
+  // Any other choice of the exit is a guess.
+  claim (result.outcome == :undecided) == (record.players[seat].choice is none)
+  claim (result.outcome == :wrong)
+    == (record.players[seat].choice is some(choice) and choice.door != record.secret.exit)
 
   player = record.players[seat]
 
@@ -88,9 +119,24 @@ fn Standing.finish(self) -> (Size, Size)? {
   ((try @player.choice).heard, try @knowledge.knew_after)
 }
 
+// Whether one deduction beats another: it was made on an earlier day, or on the same day by a
+// player who knew sooner.
+spec fn beats(one: Standing, other: Standing) -> Bool {
+  one.outcome == :deduced
+    and one.player.choice is some(choice)
+    and one.knowledge.knew_after is some(knew)
+    and other.player.choice is some(other_choice)
+    and other.knowledge.knew_after is some(other_knew)
+    and (choice.heard < other_choice.heard
+      or (choice.heard == other_choice.heard and knew < other_knew))
+}
+
 // The first to choose with enough evidence wins. Of those who do so on the same day, it's whoever
 // knew first, and if that's a tie too, they share the win.
 pub fn has_won(contender: Standing, standings: [Standing]) -> Bool {
+  claim result
+    == (contender.outcome == :deduced and every rival in standings { not beats(rival, contender) })
+
   // A guess never wins, and nor does a deduction that came on a later day than somebody else's.
   claim if result { contender.outcome == :deduced }
   claim every rival in standings {
@@ -105,4 +151,33 @@ pub fn has_won(contender: Standing, standings: [Standing]) -> Bool {
 
   finish = contender.finish() else return false
   standings.all(rival => finish <= (rival.finish() else return true))
+}
+
+pub fn winners(standings: [Standing]) -> List<Standing> {
+  claim result == standings.filter(one => {
+    one.outcome == :deduced and every rival in standings { not beats(rival, one) }
+  })
+
+  // If anybody deduced the exit, somebody wins.
+  claim result.is_empty() == every one in standings { one.outcome != :deduced }
+
+  // The best deduction is unbeaten, so it's among the winners.
+  prove if best_deduction(standings) is some(at) { has_won(standings[at], standings) }
+  standings.filter(one => has_won(one, standings))
+}
+
+// Finds a deduction that no other beats.
+spec fn best_deduction(standings: [Standing]) -> Int? {
+  claim if result is some(at) {
+    0 <= at < standings.size
+      and standings[at].outcome == :deduced
+      and every rival in standings { not beats(rival, standings[at]) }
+  } else {
+    every one in standings { one.outcome != :deduced }
+  }
+
+  last = standings.last() else return none
+  best = best_deduction(standings[..standings.size - 1])
+  is_better = if best is some(at) { beats(last, standings[at]) } else { last.outcome == :deduced }
+  if is_better { standings.size - 1 } else { best }
 }
