@@ -45,6 +45,25 @@ pub type Game {
   }
   // Nothing that a player does adds a turn.
   claim every method { @turns.size <= (old self).turns.size }
+  // Each seat keeps its name and its fact.
+  claim every method { keeps_seats((old self).record.players, @record.players) }
+  // Every answer has its asker, who is never changed afterward.
+  claim @askers.size == @record.answers.size
+  claim every method { @askers.starts_with((old self).askers) }
+  // The game never waits for somebody who has chosen or left.
+  claim every seat in @turns {
+    seat < @record.players.size and is_playing(@record.players[seat])
+  }
+  // Time can't run out while anyone has a turn to come.
+  claim if @is_closed { @turns.is_empty() }
+
+spec fn is_playing(player: Player) -> Bool { player.choice is none and player.left_after is none }
+
+spec fn keeps_seats(before: [Player], after: [Player]) -> Bool {
+  after.size == before.size and every seat in 0..before.size {
+    after[seat].name == before[seat].name and after[seat].fact == before[seat].fact
+  }
+}
 
 spec fn keeps_choices(before: [Player], after: [Player]) -> Bool {
   after.size == before.size and every seat in 0..before.size {
@@ -65,6 +84,15 @@ pub Refusal is Shown {
 pub fn Game.new(secret: Arrangement, names: [Text], edit rng: random.Rng) -> Game {
   require 1 <= names.size <= max_players
   claim every i in 0..names.size, j in 0..i { result.fact(i) != result.fact(j) }
+  claim result.record.secret == secret and result.names() == names
+  claim result.day() == 1 and not result.is_over()
+  claim every player in result.record.players { is_playing(player) }
+
+  // The turns go round the table four times, in the order of the names.
+  claim result.turns.size == 4 * names.size
+  claim every round in 0..4, seat in 0..names.size {
+    result.turns[round * names.size + seat] == seat
+  }
 
   dealt = facts.deal(secret, names.size, edit rng)
   players = List.filled_by(names.size, seat => Player { name: names[seat], fact: dealt[seat] })
@@ -90,6 +118,9 @@ pub fn Game.has_chosen(self, seat: Seat) -> Bool { @record.players[seat].choice 
 
 // Returns each question so far with its answer, and who asked it.
 pub fn Game.history(self) -> List<(Seat, Clue)> {
+  claim result.map(((asker, _)) => asker) == @askers
+  claim result.map(((_, clue)) => clue) == @record.answers
+
   List.filled_by(@askers.size, at => (@askers[at], @record.answers[at]))
 }
 
@@ -101,6 +132,10 @@ pub fn Game.is_over(self) -> Bool {
 pub fn Game.reveal(self) -> Record? {
   claim (result is not none) == @is_over()
   claim if result is some(record) { record == @record }
+
+  // The secrets are never shown while somebody could still use them.
+  claim (result is none)
+    == (not @is_closed and any player in @record.players { is_playing(player) })
 
   if @is_over() { @record } else { none }
 }
@@ -119,6 +154,14 @@ pub fn Game.ask(edit self, seat: Seat, keeper: Keeper, inner: Statement) -> Clue
   claim if fails { self == old self }
   claim if succeeds { @record.answers == (old self).record.answers + [result] }
   claim if succeeds { @turns == (old self).turns[1..] }
+  claim if succeeds {
+    @askers == (old self).askers + [seat] and @day() == (old self).day() + 1
+  }
+
+  claim @record.players == (old self).record.players and @is_closed == (old self).is_closed
+
+  // A player is never refused on their own turn.
+  claim succeeds == ((old self).turns.first() == seat)
 
   // What's recorded is the question that was asked, with the keeper's answer on that day.
   claim if succeeds {
@@ -147,8 +190,22 @@ pub fn Game.ask(edit self, seat: Seat, keeper: Keeper, inner: Statement) -> Clue
 
 // Gives up a turn. Only a question advances the day.
 pub fn Game.pass(edit self, seat: Seat) {
+  claim succeeds == ((old self).turns.first() == seat)
+  claim @turns == if succeeds { (old self).turns[1..] } else { (old self).turns }
+  claim @record == (old self).record and @is_closed == (old self).is_closed
+
   if @turn_refusal(seat) is some(refusal) { fail refusal }
   _ = @turns.remove(0)
+}
+
+// One player's turns are gone. The rest stay in order, and nothing else changes for anybody else.
+spec fn only_retires(before: Game, after: Game, seat: Seat) -> Bool {
+  after.turns == before.turns.filter(turn => turn != seat)
+    and after.record.answers == before.record.answers
+    and after.is_closed == before.is_closed
+    and every other, player in before.record.players {
+      other == seat or after.record.players.get(other) == player
+    }
 }
 
 // A player who has chosen has no more turns, so they can't hurry the days on for the others.
@@ -159,7 +216,11 @@ pub fn Game.choose(edit self, seat: Seat, door: Keeper) {
     @record.players[seat].choice is some(choice)
       and choice.door == door
       and choice.heard == @record.answers.size
+      and @record.players[seat].left_after is none
   }
+
+  claim if fails { self == old self }
+  claim if succeeds { only_retires(old self, self, seat) }
 
   if @is_over() { fail Refusal.game_over }
   if @has_chosen(seat) { fail Refusal.already_chosen }
@@ -169,6 +230,10 @@ pub fn Game.choose(edit self, seat: Seat, door: Keeper) {
 
 // The player hears nothing after this, but a choice that they've made still stands.
 pub fn Game.leave(edit self, seat: Seat) {
+  claim @record.players[seat].left_after == @record.answers.size
+  claim @record.players[seat].choice == (old self).record.players[seat].choice
+  claim only_retires(old self, self, seat)
+
   @record.players[seat].left_after = @record.answers.size
   @turns.retain(turn => turn != seat)
 }
@@ -176,6 +241,8 @@ pub fn Game.leave(edit self, seat: Seat) {
 // Ends the current turn, or after the last one, the game.
 pub fn Game.time_out(edit self) {
   claim @turns.size < (old self).turns.size or @is_over()
+  claim @record == (old self).record
+  claim if not (old self).turns.is_empty() { @turns == (old self).turns[1..] and not @is_over() }
 
   if @turns.is_empty() { @is_closed = true } else { _ = @turns.remove(0) }
 }

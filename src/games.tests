@@ -53,6 +53,7 @@ test "after the last question there's still time to choose" {
   game.time_out()
   expect game.is_over()
   expect game.choose(1, :elm) fails :game_over
+  expect game.pass(1) fails :game_over
 }
 
 test "nobody waits for a player who has left" {
