@@ -351,6 +351,46 @@ test "only a new turn restarts the clock" with scenarios {
   })
 }
 
+test "a rival who leaves doesn't restart the clock, but the asker who leaves does" with scenarios {
+  with_server(() => {
+    _ = start_game("attic", ["ann", "bob", "cy", "di", "ed"])
+    wait(2m)
+    _ = send("di", "leave")
+    close("ed")
+    expect receive("cy") == "di has left.\ned has left.\n"
+    wait(61s)
+    expect receive("cy") == "ann ran out of time.\nIt's day 1, and bob's turn.\n"
+
+    wait(2m)
+    close("bob")
+    expect receive("ann")
+      == "di has left.\ned has left.\nann ran out of time.\n"
+        + "It's day 1, and bob's turn.\nbob has left.\nIt's day 1, and cy's turn.\n"
+    wait(175s)
+    expect receive("ann") == ""
+    wait(6s)
+    expect receive("ann").starts_with("cy ran out of time.")
+  })
+}
+
+test "each room has a clock of its own, which stops when its game ends" with scenarios {
+  with_server(() => {
+    _ = start_game("attic", ["ann"])
+    _ = start_game("cellar", ["bob"])
+    _ = start_game("garden", ["cy"])
+    wait(1m)
+    _ = send("cy", "pass")
+    _ = start_game("porch", ["di"])
+    _ = send("di", "choose elm")
+    wait(121s)
+    for name in ["ann", "bob"] { expect receive(name).starts_with("{name} ran out of time.") }
+    expect receive("cy") == ""
+    wait(61s)
+    expect receive("cy").starts_with("cy ran out of time.")
+    expect receive("di") == ""
+  })
+}
+
 test "the time for a turn can be set" with scenarios {
   scenarios.run(main, settings: ["--listen", "127.0.0.1:8090", "--turn-time", "20s"], () => {
     gather("attic", ["ann"])

@@ -18,6 +18,28 @@ pub type Room {
   game: Game? = none,
   deadline: MonotonicTime? = none,  // when the game's current turn, or its last chance, ends
 }
+  // A turn gets its full time, counted from when it began, and nothing that happens during it adds
+  // to that. `carry_on` finishes a change that another method began.
+  claim every method except [carry_on] {
+    if @game is some(game) {
+      if (old self).game is some(before) and is_same_turn(before, game) {
+        @deadline == (old self).deadline
+      } else {
+        last Clock.monotonic returned now and @deadline == now + @turn_time
+      }
+    }
+  }
+  // The clock stops when the game ends.
+  claim every method {
+    if (old self).game is not none and @game is none { @deadline is none }
+  }
+  claim every method { @turn_time == (old self).turn_time }
+
+// The last chance to choose counts as one more turn.
+spec fn is_same_turn(before: Game, after: Game) -> Bool {
+  seat = before.asker() else return after.asker() is none
+  after.asker() == seat and after.turns_left(seat) == before.turns_left(seat)
+}
 
 pub table Refusal | message: Str {
   not_in_room     | "You aren't in a room. Type `join ROOM`."
@@ -112,10 +134,17 @@ pub fn Room.play(edit self, name: Str, move: Move) -> List<Message> {
 }
 
 pub fn Room.is_overdue(self, now: MonotonicTime) -> Bool {
+  claim result == (@deadline is some(deadline) and deadline <= now)
+
   @deadline is some(deadline) and now >= deadline
 }
 
 pub fn Room.time_out(edit self) -> List<Message> {
+  // The turn is over, and after the last one, so is the game.
+  claim if (old self).game is some(before) and @game is some(after) {
+    not is_same_turn(before, after)
+  }
+
   edit game = @game else panic("only a room with a game has a deadline")
   news = if game.asker() is some(seat) {
     "{game.name(seat)} ran out of time."
