@@ -100,6 +100,9 @@ pub fn Game.new(secret: Arrangement, names: [Text], edit rng: random.Rng) -> Gam
   Game { record: Record { secret, players }, turns }
 }
 
+// This is for claims in other modules, whose code can't see the secret.
+pub spec fn Game.is_played_on(self, secret: Arrangement) -> Bool { @record.secret == secret }
+
 pub fn Game.day(self) -> Int { @record.answers.size + 1 }
 
 // Returns none once the questions have run out.

@@ -294,6 +294,49 @@ test "game after game, each player reads a true fact that's theirs alone" with s
   })
 }
 
+fn line_starting(text: Str, start: Str) -> Text {
+  text.lines().first_where(line => line.starts_with(start)) else panic("no `{start}` in {text}")
+}
+
+test "game after game, the exit, the cycles and the facts are drawn afresh" with scenarios {
+  with_server(() => {
+    gather("attic", ["ann"])
+    var facts = List<Text>(), endings = List<Text>()
+    for _ in 0..40 {
+      facts.append(deal(["ann"]))
+      endings.push(finish_game(["ann"]))
+    }
+
+    for keeper in keeper_names {
+      expect endings.any(ending => ending.contains("{keeper}'s door leads out."))
+      expect facts.any(fact => fact.contains(", {keeper} "))
+    }
+
+    for day in 1..=6 { expect facts.any(fact => fact.starts_with("On day {day},")) }
+
+    // There are 6,720 ways to give out the cycles, so a repeat is rare.
+    expect Set.of(endings.map(ending => line_starting(ending, "The cycles were: "))).size >= 35
+  })
+}
+
+// A server that began from a fixed seed would give away its first game to anyone who had a copy.
+test "a restarted server doesn't repeat its games" with scenarios {
+  with_server(() => {
+    endings = List.filled_by(3, _ => {
+      _ = start_game("attic", ["ann", "bob"])
+      ending = finish_game(["ann", "bob"])
+      scenarios.kill()
+      for name in ["ann", "bob"] { close(name) }
+      scenarios.start(["--listen", "127.0.0.1:8090"])
+      ending
+    })
+
+    for start in ["The cycles were: ", "ann's fact: "] {
+      expect Set.of(endings.map(ending => line_starting(ending, start))).size > 1
+    }
+  })
+}
+
 test "players who follow open questions to the exit share the win" with scenarios {
   with_server(() => {
     names = ["ann", "bob"]

@@ -88,6 +88,16 @@ pub fn Room.leave(edit self, name: Str) -> List<Message> {
 }
 
 pub fn Room.start(edit self) -> List<Message> {
+  claim succeeds == ((old self).game is none)
+
+  // Each game has a secret of its own, drawn as it starts, and seats the members in order.
+  claim if succeeds {
+    last keepers.random_arrangement returned secret
+      and @game is some(game)
+      and game.is_played_on(secret)
+      and game.names() == (old self).members
+  }
+
   if @game is not none { fail Refusal.game_under_way }
   var rng = random.new(Random.bytes(8).load_le64(0))
   game = Game(keepers.random_arrangement(), @members, edit rng)
