@@ -103,6 +103,26 @@ pub fn Game.new(secret: Arrangement, names: [Text], edit rng: random.Rng) -> Gam
 // This is for claims in other modules, whose code can't see the secret.
 pub spec fn Game.is_played_on(self, secret: Arrangement) -> Bool { @record.secret == secret }
 
+// Whether two games differ only in what's hidden from the viewer: the arrangement, the other
+// players' facts, and which doors they chose.
+pub spec fn Game.looks_like(self, other: Game, viewer: Str) -> Bool {
+  @record.answers == other.record.answers
+    and @askers == other.askers
+    and @turns == other.turns
+    and @is_closed == other.is_closed
+    and @record.players.size == other.record.players.size
+    and every seat in 0..@record.players.size {
+      one = @record.players[seat]
+      two = other.record.players[seat]
+      one.name == two.name
+        and one.left_after == two.left_after
+        and one.choice?.heard == two.choice?.heard
+        and (one.name != viewer or one == two)
+    }
+}
+
+pub spec fn Game.last_answer(self) -> Bool? { @record.answers.last()?.is_true }
+
 pub fn Game.day(self) -> Int { @record.answers.size + 1 }
 
 // Returns none once the questions have run out.

@@ -1,11 +1,13 @@
 // One room, and what each of its members is told. A room only returns its messages, and the hall
 // delivers them.
+part privacy
+
 import random
 import ./commands { Move }
 import ./ending
 import ./games { Game, Seat }
 import ./grammar
-import ./keepers
+import ./keepers { Keeper }
 import ./narration
 
 pub data Message { to: Text, text: Text }
@@ -72,6 +74,9 @@ pub fn Room.refusal_to_join(self) -> Refusal? {
 }
 
 pub fn Room.join(edit self, name: Str) -> List<Message> {
+  claim succeeds == ((old self).game is none and (old self).members.size < 5)
+  claim if (old self).game is not none { fails Refusal.game_under_way and self == old self }
+
   if @refusal_to_join() is some(refusal) { fail refusal }
   @members.push(name)
   @tell_all("{name} is here. In this room: {@members.join(", ")}. Type `start` to begin.")
@@ -90,6 +95,9 @@ pub fn Room.leave(edit self, name: Str) -> List<Message> {
 pub fn Room.start(edit self) -> List<Message> {
   claim succeeds == ((old self).game is none)
 
+  claim if (old self).game is not none { fails Refusal.game_under_way and self == old self }
+  claim if succeeds { last Room.begin returned told and result == told }
+
   // Each game has a secret of its own, drawn as it starts, and seats the members in order.
   claim if succeeds {
     last keepers.random_arrangement returned secret
@@ -100,7 +108,13 @@ pub fn Room.start(edit self) -> List<Message> {
 
   if @game is not none { fail Refusal.game_under_way }
   var rng = random.new(Random.bytes(8).load_le64(0))
-  game = Game(keepers.random_arrangement(), @members, edit rng)
+  @begin(Game(keepers.random_arrangement(), @members, edit rng))
+}
+
+// This is apart from the drawing of secrets so that a proof can compare two openings.
+fn Room.begin(edit self, take game: Game) -> List<Message> {
+  proved require @game is none
+
   news = @tell_all(narration.opening(game, @turn_time))
     + @tell_each(game, seat => narration.private_fact(game, seat))
   @game = game
@@ -112,6 +126,8 @@ pub fn Room.start(edit self) -> List<Message> {
 }
 
 pub fn Room.log(self, name: Str) -> Text {
+  claim succeeds == (@game is not none)
+
   game = @game else fail Refusal.no_game
   narration.log(game, seat_of(game, name))
 }
@@ -168,6 +184,15 @@ pub fn Room.time_out(edit self) -> List<Message> {
 
 // After any change to the game, this ends it if it's over, or else begins a new turn.
 fn Room.carry_on(edit self, is_new_turn: Bool) -> List<Message> {
+  claim @members == (old self).members
+  claim (old self).game is some(game) and @game == if game.is_over() { none } else { game }
+  claim if @game is some(game) {
+    result.size == (if is_new_turn { @members.size } else { 0 }) and every at, message in result {
+      message.to == @members[at]
+        and message.text == narration.prompt(game, seat_of(game, message.to))
+    }
+  }
+
   game = @game else panic("a game is under way")
   if game.reveal() is some(record) {
     @game = none
