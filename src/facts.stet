@@ -63,21 +63,51 @@ pub fn deal(arrangement: Arrangement, player_count: Size, edit rng: random.Rng) 
     result[i].speaker.keeper != result[j].speaker.keeper
   }
 
-  var order = copy Keeper.all[..]
-  rng.shuffle(edit order)
-  var dealt = List<Fact>()
-  for keeper in order[..player_count] { dealt.push(fact_about(keeper, arrangement, edit rng)) }
-  dealt
+  draw_subjects(player_count, edit rng).map(((speaker, subject)) => Fact {
+    speaker,
+    subject,
+    is_true: statement_about(speaker, subject).holds_in(arrangement),
+  })
 }
 
-// What the fact is about doesn't depend on the arrangement, so it can't hint at anything more.
-fn fact_about(keeper: Keeper, arrangement: Arrangement, edit rng: random.Rng) -> Fact {
-  claim result.speaker.keeper == keeper and fits(arrangement, [result.clue()])
+// Picks what each fact is about, without seeing the arrangement.
+fn draw_subjects(player_count: Size, edit rng: random.Rng) -> List<(Speaker, Subject)> {
+  require player_count <= keeper_count
+  claim result.size == player_count
+  claim every i in 0..result.size, j in 0..i { result[i].0.keeper != result[j].0.keeper }
 
-  speaker = Speaker { keeper, day: rng.between(1, days_with_facts) }
-  doors = rng.sample(Keeper.all, 2).sorted_by(door => Int(door))
-  subject: Subject = if rng.chance(0.5) { :habit } else { :rumor(doors[0], doors[1]) }
-  Fact { speaker, subject, is_true: statement_about(speaker, subject).holds_in(arrangement) }
+  var order = copy Keeper.all[..]
+  rng.shuffle(edit order)
+  var drawn = List<(Speaker, Subject)>()
+  for keeper in order[..player_count] {
+    speaker = Speaker { keeper, day: rng.between(1, days_with_facts) }
+    doors = rng.sample(Keeper.all, 2).sorted_by(door => Int(door))
+    subject: Subject = if rng.chance(0.5) { :habit } else { :rumor(doors[0], doors[1]) }
+    drawn.push((speaker, subject))
+  }
+
+  drawn
+}
+
+// The keeper, day and doors that a fact names are no hint, since the same draws name the same ones
+// in any arrangement. Nothing calls this.
+pub fn subjects_hint_at_nothing(
+  one: Arrangement,
+  two: Arrangement,
+  player_count: Size,
+  rng: random.Rng,
+) -> ProofOnly<Bool> {
+  proved require player_count <= keeper_count
+  claim result
+
+  var first_rng = copy rng, second_rng = copy rng
+  first = deal(one, player_count, edit first_rng)
+  second = deal(two, player_count, edit second_rng)
+  proof_only(
+    every seat in 0..player_count {
+      first[seat].speaker == second[seat].speaker and first[seat].subject == second[seat].subject
+    }
+  )
 }
 
 test "a full table gets true facts that leave every door open" (
