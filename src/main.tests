@@ -1,7 +1,9 @@
 // These tests run the real main on a simulated network and clock, so a wait takes no time and a
 // race can be repeated.
+import random
 import tasks
 import server/scenarios { checkpoint, close, send_sigterm, wait, write_bytes }
+import ./referee { Action, Heard, Question, Referee }
 
 fn with_server(scenario: fn()) {
   scenarios.run(main, settings: ["--listen", "127.0.0.1:8090"], scenario)
@@ -440,5 +442,120 @@ test "the time for a turn can be set" with scenarios {
     expect send("ann", "start").contains("Each turn has a limit of 20s.")
     wait(21s)
     expect receive("ann").starts_with("ann ran out of time.")
+  })
+}
+
+fn random_question(today: Int, edit rng: random.Rng) -> Question {
+  keeper = keeper_names[rng.below(5)]
+  doors = rng.sample(keeper_names, rng.below(4)).map(door => copy door)
+  var speakers = List<(Text, Int)>()
+
+  // Half of the questions are open to everyone, so that some games are won.
+  if rng.chance(0.5) {
+    speakers.push((keeper, today))
+  } else {
+    for _ in 0..rng.below(5) {
+      speakers.push((keeper_names[rng.below(5)], today + rng.between(-3, 3)))
+    }
+  }
+
+  if doors.is_empty() {
+    speakers.push((keeper_names[rng.below(5)], today + rng.between(-3, 3)))
+  }
+
+  Question { keeper, speakers, doors }
+}
+
+// Mostly this keeps a game going, but anybody may try anything at any time.
+fn random_action(model: Referee, edit rng: random.Rng) -> (Text, Action) {
+  anyone = referee.names[rng.below(referee.names.size)]
+  if model.turn_began() is none and rng.chance(0.8) {
+    return (anyone, if model.members.has(anyone) and rng.chance(0.5) { :start } else { :join })
+  }
+
+  asker = if rng.chance(0.8) { model.asker() else anyone } else { anyone }
+  match rng.below(30) {
+    0 => (anyone, :join)
+    1 => (anyone, :start)
+    2 => (anyone, :leave)
+    3 => (anyone, :reconnect)
+    4..=7 => (anyone, :log)
+    8..=11 => (anyone, :choose(keeper_names[rng.below(5)]))
+    12..=14 => (asker, :pass)
+    else => (asker, :ask(random_question(model.day(), edit rng)))
+  }
+}
+
+fn act(name: Str, action: Action, today: Int) -> Text {
+  match action {
+    :join => send(name, "join attic")
+    :leave => send(name, "leave")
+    :reconnect => {
+      close(name)
+      sign_in(name)
+      ""
+    }
+    :start => send(name, "start")
+    :ask(question) => {
+      words = question.words(day => match day - today {
+        -1 => "yesterday"
+        0 => "today"
+        1 => "tomorrow"
+        else => "on day {day}"
+      })
+
+      send(name, "ask {words}")
+    }
+    :pass => send(name, "pass")
+    :choose(door) => send(name, "choose {door}")
+    :log => send(name, "log")
+  }
+}
+
+// Collects what has arrived for each player, and takes little of the turn's time to do so.
+fn hear_all() -> Heard {
+  Map.of(referee.names, name => (copy name, write_bytes(name, "", 10ms).bytes().utf8_lossy()))
+}
+
+// Lets half of a fresh turn go by, or all that's left of an older one.
+fn dawdle(edit model: Referee) -> Heard {
+  began = model.turn_began() else Clock.monotonic()
+  used = Clock.monotonic() - began
+  if used < 1m {
+    wait(90s)
+    return hear_all()
+  }
+
+  wait(177s - used)
+  expect hear_all().all((_, text) => text == "")
+
+  // Listening ends as soon as the news arrives, so the referee starts the next turn on time.
+  witness = model.members[0]
+  news = write_bytes(witness, "", 5s).bytes().utf8_lossy()
+  var heard = hear_all()
+  heard[witness] = news + heard[witness]
+  model.time_out(heard)
+  heard
+}
+
+test "whatever players do, each is sent just what the referee expects, on time" (seed: u32)
+    with scenarios {
+  with_server(() => {
+    var rng = random.new(seed), model = Referee()
+    for name in referee.names { sign_in(name) }
+    for _ in 0..80 {
+      if rng.chance(0.2) {
+        heard = dawdle(edit model)
+        expect heard == model.take_owed()
+        continue
+      }
+
+      (name, action) = random_action(model, edit rng)
+      reply = act(name, action, model.day())
+      var heard = hear_all()
+      heard[name] = reply + heard[name]
+      model.follow(name, action, heard)
+      expect heard == model.take_owed()
+    }
   })
 }

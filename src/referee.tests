@@ -1,0 +1,227 @@
+// A plain model of one room, written from NOTES.md, that says exactly what each player is sent. It
+// uses none of the server's code, and never learns a game's secrets: all that it takes from the
+// server is each player's own fact and each yes or no. So any other text is a leak or a mistake.
+
+pub const names = ["ann", "bob", "cy", "di"]
+pub const keepers = ["Ash", "Birch", "Cedar", "Dogwood", "Elm"]
+
+// Each speaker is a keeper and a day. With no doors, the last of them is asked about as a liar.
+pub data Question { keeper: Text, speakers: List<(Text, Int)>, doors: List<Text> }
+
+pub type Action = join | leave | reconnect | start | ask(Question) | pass | choose(Text) | log
+
+// What each player was sent after one action.
+pub type Heard = Map<Text, Text>
+
+data Seat { name: Text, fact: Text, turns_left: Int = 4, has_chosen: Bool = false }
+
+data Game {
+  seats: List<Seat>,
+  asker: Int? = 0,
+  exchanges: List<Text> = [],
+  turn_began: MonotonicTime,
+}
+
+fn Game.day(self) -> Int { @exchanges.size + 1 }
+
+fn Game.seat_of(self, name: Str) -> Int {
+  @seats.find_where(seat => seat.name == name) else panic("{name} has no seat")
+}
+
+fn Game.prompt(self, name: Str) -> Text {
+  at = @asker else return "There are no more questions. It's the last chance to choose."
+  asker = @seats[at]
+  if asker.name != name { return "It's day {@day()}, and {asker.name}'s turn." }
+  turns = if asker.turns_left == 1 { "1 turn" } else { "{asker.turns_left} turns" }
+  "It's day {@day()}, and your turn: ask, pass or choose. You have {turns} left."
+}
+
+// `on_day` words a day, as a player types it or as the server reads it out.
+pub fn Question.words(self, on_day: fn(Int) -> Text) -> Text {
+  var text = "{@keeper} whether "
+  for at, (keeper, day) in @speakers {
+    if @doors.is_empty() and at == @speakers.size - 1 { return "{text}{keeper} lies {on_day(day)}" }
+
+    text.add("{keeper} would say {on_day(day)} that ")
+  }
+
+  "{text}{@doors.join(" or ")} leads out"
+}
+
+// Every sentence that a fact may be.
+fn all_facts() -> Set<Text> {
+  var facts = Set<Text>()
+  for keeper in keepers {
+    for day in 1..=6 {
+      start = "On day {day}, {keeper}"
+      facts.extend(["{start} lies.", "{start} tells the truth."])
+      for at, first in keepers {
+        for second in keepers[at + 1..] {
+          for answer in ["yes", "no"] {
+            facts.add("{start} would say {answer} if asked whether {first} or {second} leads out.")
+          }
+        }
+      }
+    }
+  }
+
+  facts
+}
+
+pub type Referee { pub readonly members: List<Text> = [], game: Game? = none, owed: Heard = Map() }
+
+pub fn Referee.new() -> Referee { Referee {} }
+
+pub fn Referee.day(self) -> Int { @game?.day() else 1 }
+
+pub fn Referee.asker(self) -> Text? {
+  game = try @game
+  game.seats[try game.asker].name
+}
+
+pub fn Referee.turn_began(self) -> MonotonicTime? { @game?.turn_began }
+
+// Returns what each player should have been sent since this was last called.
+pub fn Referee.take_owed(edit self) -> Heard {
+  owed = replace(edit @owed, Map())
+  Map.of(names, name => (copy name, owed.get(name) else ""))
+}
+
+fn Referee.tell(edit self, name: Str, text: Str) { @owed.get_or_insert(name, "").add("{text}\n") }
+
+fn Referee.tell_all(edit self, text: Str) {
+  for member in copy @members { @tell(member, text) }
+}
+
+fn Referee.refusal(self, name: Str, action: Action) -> Str? {
+  if action is :reconnect { return none }
+  if action is :join {
+    if @members.has(name) { return "You're already in a room. Type `leave` first." }
+    return if @game is none { none } else { "A game is under way in that room." }
+  }
+
+  if not @members.has(name) { return "You aren't in a room. Type `join ROOM`." }
+  if action is :leave { return none }
+  if action is :start {
+    return if @game is none { none } else { "A game is under way in that room." }
+  }
+
+  game = @game else return "No game is under way. Type `start`."
+  if action is :log { return none }
+  if game.seats[game.seat_of(name)].has_chosen { return "You've already chosen a door." }
+  if action is :choose(_) or @asker() == name { none } else { "It isn't your turn." }
+}
+
+pub fn Referee.follow(edit self, name: Str, action: Action, heard: Heard) {
+  if @refusal(name, action) is some(reason) { return @tell(name, "! {reason}") }
+  match action {
+    :join => {
+      @members.push(name)
+      @tell_all("{name} is here. In this room: {@members.join(", ")}. Type `start` to begin.")
+    }
+    :leave => {
+      @leave(name, heard)
+      @tell(name, "You've left the room.")
+    }
+    :reconnect => if @members.has(name) { @leave(name, heard) }
+    :start => @start(heard)
+    :ask(question) => @ask(name, question, heard)
+    :pass => {
+      @tell_all("{name} passes.")
+      @next_turn()
+    }
+    :choose(door) => @choose(name, door, heard)
+    :log => {
+      game = @game else panic("no game")
+      @tell(name, "Only you know: {game.seats[game.seat_of(name)].fact}")
+      for exchange in game.exchanges { @tell(name, exchange) }
+      @tell(name, game.prompt(name))
+    }
+  }
+}
+
+pub fn Referee.time_out(edit self, heard: Heard) {
+  if @asker() is some(name) {
+    @tell_all("{name} ran out of time.")
+    @next_turn()
+  } else {
+    @tell_all("Time is up.")
+    @end(heard)
+  }
+}
+
+fn Referee.start(edit self, heard: Heard) {
+  @tell_all("A new game begins. Order of turns: {@members.join(", ")}.")
+  @tell_all("Each turn has a limit of 180s. Type `rules` for how to ask.")
+  facts = all_facts()
+  seats = @members.map(name => {
+    fact = heard[name].cut_text("Only you know: ").1?.cut('\n').0 else ""
+    expect facts.has(fact)
+    Seat { name, fact }
+  })
+
+  for seat in seats { @tell(seat.name, "Only you know: {seat.fact}") }
+  @game = Game { seats, turn_began: Clock.monotonic() }
+  @members = @members[1..] + @members[..1]
+  @prompt_all()
+}
+
+fn Referee.ask(edit self, name: Str, question: Question, heard: Heard) {
+  edit game = @game else panic("no game")
+  is_yes = heard[name].contains("says YES.")
+  exchange = "Day {game.day()}: {name} asks {question.words(day => "on day {day}")}.\n"
+    + "  {question.keeper} says {if is_yes { "YES" } else { "NO" }}."
+  game.exchanges.push(exchange)
+  @tell_all(exchange)
+  @next_turn()
+}
+
+fn Referee.choose(edit self, name: Str, door: Str, heard: Heard) {
+  edit game = @game else panic("no game")
+  game.seats[game.seat_of(name)].has_chosen = true
+  @tell(name, "You choose {door}'s door.")
+  for other in @members.filter(member => member != name) {
+    @tell(other, "{name} has chosen a door.")
+  }
+
+  @retire(name, heard)
+}
+
+fn Referee.leave(edit self, name: Str, heard: Heard) {
+  @members.retain(member => member != name)
+  @tell_all("{name} has left.")
+  if @game is not none { @retire(name, heard) }
+}
+
+fn Referee.retire(edit self, name: Str, heard: Heard) {
+  edit game = @game else panic("no game")
+  game.seats[game.seat_of(name)].turns_left = 0
+  if game.seats.all(seat => seat.has_chosen or not @members.has(seat.name)) {
+    @end(heard)
+  } else if @asker() == name {
+    @next_turn()
+  }
+}
+
+// The turn goes to the next player round the table who has one left.
+fn Referee.next_turn(edit self) {
+  edit game = @game else panic("no game")
+  last = game.asker else panic("no turn to end")
+  if game.seats[last].turns_left > 0 { game.seats[last].turns_left -= 1 }
+  round = List.filled_by(game.seats.size, step => (last + 1 + step) % game.seats.size)
+  game.asker = round.first_where(at => game.seats[at].turns_left > 0)
+  game.turn_began = Clock.monotonic()
+  @prompt_all()
+}
+
+fn Referee.prompt_all(edit self) {
+  game = @game else panic("no game")
+  for member in copy @members { @tell(member, game.prompt(member)) }
+}
+
+fn Referee.end(edit self, heard: Heard) {
+  @game = none
+  witness = @members.first() else return
+  ending = heard[witness].cut_text("The game is over.").1 else ""
+  @tell_all("The game is over.{ending.trim_end()}")
+}
