@@ -480,7 +480,8 @@ fn random_action(model: Referee, edit rng: random.Rng) -> (Text, Action) {
     2 => (anyone, :leave)
     3 => (anyone, :reconnect)
     4..=7 => (anyone, :log)
-    8..=11 => (anyone, :choose(keeper_names[rng.below(5)]))
+    8 => (anyone, :choose(keeper_names[rng.below(5)]))
+    9..=11 => (anyone, :choose(model.evident_exit() else keeper_names[rng.below(5)]))
     12..=14 => (asker, :pass)
     else => (asker, :ask(random_question(model.day(), edit rng)))
   }

@@ -1,9 +1,10 @@
 // A plain model of one room, written from NOTES.md, that says exactly what each player is sent. It
 // uses none of the server's code, and never learns a game's secrets: all that it takes from the
 // server is each player's own fact and each yes or no. So any other text is a leak or a mistake.
+// When a game ends, the judge checks those against the secrets.
+import ./judge { Player, Report, keepers }
 
 pub const names = ["ann", "bob", "cy", "di"]
-pub const keepers = ["Ash", "Birch", "Cedar", "Dogwood", "Elm"]
 
 // Each speaker is a keeper and a day. With no doors, the last of them is asked about as a liar.
 pub data Question { keeper: Text, speakers: List<(Text, Int)>, doors: List<Text> }
@@ -13,12 +14,12 @@ pub type Action = join | leave | reconnect | start | ask(Question) | pass | choo
 // What each player was sent after one action.
 pub type Heard = Map<Text, Text>
 
-data Seat { name: Text, fact: Text, turns_left: Int = 4, has_chosen: Bool = false }
-
 data Game {
-  seats: List<Seat>,
+  seats: List<Player>,
+  turns_left: List<Int>,
   asker: Int? = 0,
   exchanges: List<Text> = [],
+  answers: List<Report> = [],
   turn_began: MonotonicTime,
 }
 
@@ -32,7 +33,7 @@ fn Game.prompt(self, name: Str) -> Text {
   at = @asker else return "There are no more questions. It's the last chance to choose."
   asker = @seats[at]
   if asker.name != name { return "It's day {@day()}, and {asker.name}'s turn." }
-  turns = if asker.turns_left == 1 { "1 turn" } else { "{asker.turns_left} turns" }
+  turns = if @turns_left[at] == 1 { "1 turn" } else { "{@turns_left[at]} turns" }
   "It's day {@day()}, and your turn: ask, pass or choose. You have {turns} left."
 }
 
@@ -48,17 +49,19 @@ pub fn Question.words(self, on_day: fn(Int) -> Text) -> Text {
   "{text}{@doors.join(" or ")} leads out"
 }
 
-// Every sentence that a fact may be.
-fn all_facts() -> Set<Text> {
-  var facts = Set<Text>()
+// Every sentence that a fact may be, and what it means.
+fn all_facts() -> Map<Text, Report> {
+  var facts = Map<Text, Report>()
   for keeper in keepers {
     for day in 1..=6 {
       start = "On day {day}, {keeper}"
-      facts.extend(["{start} lies.", "{start} tells the truth."])
+      facts["{start} lies."] = Report.of([(keeper, day)], [], true)
+      facts["{start} tells the truth."] = Report.of([(keeper, day)], [], false)
       for at, first in keepers {
         for second in keepers[at + 1..] {
           for answer in ["yes", "no"] {
-            facts.add("{start} would say {answer} if asked whether {first} or {second} leads out.")
+            fact = "{start} would say {answer} if asked whether {first} or {second} leads out."
+            facts[fact] = Report.of([(keeper, day)], [first, second], answer == "yes")
           }
         }
       }
@@ -78,6 +81,8 @@ pub fn Referee.asker(self) -> Text? {
   game = try @game
   game.seats[try game.asker].name
 }
+
+pub fn Referee.evident_exit(self) -> Str? { judge.evident_exit((try @game).answers) }
 
 pub fn Referee.turn_began(self) -> MonotonicTime? { @game?.turn_began }
 
@@ -108,7 +113,7 @@ fn Referee.refusal(self, name: Str, action: Action) -> Str? {
 
   game = @game else return "No game is under way. Type `start`."
   if action is :log { return none }
-  if game.seats[game.seat_of(name)].has_chosen { return "You've already chosen a door." }
+  if game.seats[game.seat_of(name)].choice is not none { return "You've already chosen a door." }
   if action is :choose(_) or @asker() == name { none } else { "It isn't your turn." }
 }
 
@@ -157,11 +162,11 @@ fn Referee.start(edit self, heard: Heard) {
   seats = @members.map(name => {
     fact = heard[name].cut_text("Only you know: ").1?.cut('\n').0 else ""
     expect facts.has(fact)
-    Seat { name, fact }
+    Player { name, fact, meaning: facts[fact] }
   })
 
   for seat in seats { @tell(seat.name, "Only you know: {seat.fact}") }
-  @game = Game { seats, turn_began: Clock.monotonic() }
+  @game = Game { turns_left: List.filled(seats.size, 4), seats, turn_began: Clock.monotonic() }
   @members = @members[1..] + @members[..1]
   @prompt_all()
 }
@@ -171,6 +176,8 @@ fn Referee.ask(edit self, name: Str, question: Question, heard: Heard) {
   is_yes = heard[name].contains("says YES.")
   exchange = "Day {game.day()}: {name} asks {question.words(day => "on day {day}")}.\n"
     + "  {question.keeper} says {if is_yes { "YES" } else { "NO" }}."
+  asked: List<(Text, Int)> = [(question.keeper, game.day())]
+  game.answers.push(Report.of(asked + question.speakers, question.doors, is_yes))
   game.exchanges.push(exchange)
   @tell_all(exchange)
   @next_turn()
@@ -178,7 +185,7 @@ fn Referee.ask(edit self, name: Str, question: Question, heard: Heard) {
 
 fn Referee.choose(edit self, name: Str, door: Str, heard: Heard) {
   edit game = @game else panic("no game")
-  game.seats[game.seat_of(name)].has_chosen = true
+  game.seats[game.seat_of(name)].choice = (copy door, game.day())
   @tell(name, "You choose {door}'s door.")
   for other in @members.filter(member => member != name) {
     @tell(other, "{name} has chosen a door.")
@@ -190,13 +197,15 @@ fn Referee.choose(edit self, name: Str, door: Str, heard: Heard) {
 fn Referee.leave(edit self, name: Str, heard: Heard) {
   @members.retain(member => member != name)
   @tell_all("{name} has left.")
-  if @game is not none { @retire(name, heard) }
+  edit game = @game else return
+  game.seats[game.seat_of(name)].left_on = game.day()
+  @retire(name, heard)
 }
 
 fn Referee.retire(edit self, name: Str, heard: Heard) {
   edit game = @game else panic("no game")
-  game.seats[game.seat_of(name)].turns_left = 0
-  if game.seats.all(seat => seat.has_chosen or not @members.has(seat.name)) {
+  game.turns_left[game.seat_of(name)] = 0
+  if game.seats.all(seat => seat.choice is not none or seat.left_on is not none) {
     @end(heard)
   } else if @asker() == name {
     @next_turn()
@@ -207,9 +216,9 @@ fn Referee.retire(edit self, name: Str, heard: Heard) {
 fn Referee.next_turn(edit self) {
   edit game = @game else panic("no game")
   last = game.asker else panic("no turn to end")
-  if game.seats[last].turns_left > 0 { game.seats[last].turns_left -= 1 }
+  if game.turns_left[last] > 0 { game.turns_left[last] -= 1 }
   round = List.filled_by(game.seats.size, step => (last + 1 + step) % game.seats.size)
-  game.asker = round.first_where(at => game.seats[at].turns_left > 0)
+  game.asker = round.first_where(at => game.turns_left[at] > 0)
   game.turn_began = Clock.monotonic()
   @prompt_all()
 }
@@ -220,8 +229,7 @@ fn Referee.prompt_all(edit self) {
 }
 
 fn Referee.end(edit self, heard: Heard) {
-  @game = none
+  game = @game.take() else panic("no game")
   witness = @members.first() else return
-  ending = heard[witness].cut_text("The game is over.").1 else ""
-  @tell_all("The game is over.{ending.trim_end()}")
+  @tell_all(judge.ending(game.seats, game.answers, heard[witness]))
 }

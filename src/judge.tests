@@ -1,0 +1,171 @@
+// Works out what a game's ending should say, from what the players read, by keeping every
+// arrangement that still fits. Like the referee, it uses none of the server's code.
+
+import arrays
+
+pub const keepers = ["Ash", "Birch", "Cedar", "Dogwood", "Elm"]
+const patterns = ["LT", "TL", "LTT", "TLT", "TTL", "TLL", "LTL", "LLT"]
+
+// An arrangement, as positions in `patterns` and in `keepers`.
+data World { cycles: [Int; 5], exit: Int }
+
+// Something that a player read. It starts from whether one of the doors leads out, and each speaker
+// (a keeper and a day) who lies flips that. With no doors, it's about whether the last one lies.
+pub data Report { speakers: List<(Int, Int)>, doors: List<Int>, is_yes: Bool }
+
+pub fn Report.of(speakers: [(Text, Int)], doors: [Text], is_yes: Bool) -> Report {
+  Report {
+    speakers: speakers.map(((keeper, day)) => (position(keeper), day)),
+    doors: doors.map(door => position(door)),
+    is_yes,
+  }
+}
+
+fn position(keeper: Str) -> Int {
+  keepers.find(keeper) else panic("no keeper is called {keeper}")
+}
+
+fn World.bears_out(self, report: Report) -> Bool {
+  var is_yes = report.doors.has(@exit)
+  for (keeper, day) in report.speakers {
+    pattern = patterns[@cycles[keeper]]
+    if pattern[(day - 1).floor_mod(pattern.size)] == 'L' { is_yes = not is_yes }
+  }
+
+  is_yes == report.is_yes
+}
+
+fn all_worlds() -> List<World> {
+  var dealt: List<List<Int>> = [[]]
+  for _ in keepers {
+    dealt = dealt.flat_map(some_cycles => {
+      List
+        .filled_by(8, cycle => Int(cycle))
+        .filter(cycle => not some_cycles.has(cycle))
+        .map(cycle => some_cycles + [cycle])
+    })
+  }
+
+  dealt.flat_map(c => List.filled_by(5, exit => World {
+    cycles: [c[0], c[1], c[2], c[3], c[4]],
+    exit,
+  }))
+}
+
+const worlds = all_worlds()
+
+fn read_secret(ending: Str) -> World {
+  exit = keepers.find_where(keeper => ending.contains("{keeper}'s door leads out."))
+  cycles = arrays.map(keepers, keeper => {
+    patterns.find_where(
+      pattern => [",", "."].any(end => ending.contains("{keeper} {pattern}{end}"))
+    ) else panic("no cycle for {keeper} in {ending}")
+  })
+
+  World { cycles, exit: exit else panic("no exit in {ending}") }
+}
+
+pub data Player {
+  name: Text,
+  fact: Text,
+  meaning: Report,
+  choice: (Text, Int)? = none,  // the door and the day
+  left_on: Int? = none,
+}
+
+// The doors that are open with just the facts, and then after each answer.
+fn open_doors(facts: [Report], answers: [Report]) -> List<Text> {
+  var fitting = worlds.filter(world => facts.all(fact => world.bears_out(fact)))
+  var cells: List<Text> = [cell(fitting)]
+  for answer in answers {
+    fitting.retain(world => world.bears_out(answer))
+    cells.push(cell(fitting))
+  }
+
+  cells
+}
+
+fn cell(fitting: [World]) -> Text {
+  List
+    .filled_by(5, door => if fitting.any(world => world.exit == door) {
+      keepers[door][..1]
+    } else {
+      "."
+    })
+    .join("")
+}
+
+fn knew_after(cells: [Text]) -> Int? { cells.find_where(doors => doors.count(".") == 4) }
+
+fn when_known(cells: [Text]) -> Text {
+  if knew_after(cells) is some(day) { "knew after day {day}" } else { "never had enough evidence" }
+}
+
+// Only the secrets are taken from `shown`, and they have to bear out every fact and answer.
+pub fn ending(players: [Player], answers: [Report], shown: Str) -> Text {
+  secret = read_secret(shown)
+  expect worlds.has(secret)
+  expect players.all(player => secret.bears_out(player.meaning))
+  expect answers.all(answer => secret.bears_out(answer))
+
+  exit = keepers[secret.exit]
+  cycles = List.filled_by(5, at => "{keepers[at]} {patterns[secret.cycles[at]]}").join(", ")
+  var text = "The game is over. {exit}'s door leads out.\nThe cycles were: {cycles}.\n"
+  for player in players { text.add("{player.name}'s fact: {player.fact}\n") }
+
+  columns = players.map(player => {
+    open_doors([player.meaning], answers[..(player.left_on else answers.size + 1) - 1])
+  })
+
+  listener = open_doors([], answers)
+  text.add("\nThe doors that each one's evidence left open:\n")
+  text.add(row("", players.map(player => player.name), "(no fact)"))
+  for day, doors in listener {
+    label = if day == 0 { "at the start" } else { "after day {day}" }
+    text.add(row(label, columns.map(cells => copy (cells.get(day) else "gone")), doors))
+  }
+
+  text.add("\n")
+  var finishes = List<(Text, (Int, Int))>()
+  for at, player in players {
+    text.add("{player.name} {when_known(columns[at])}, and ")
+    (door, day) = player.choice else {
+      text.add("didn't choose.\n")
+      continue
+    }
+
+    text.add("chose {door} on day {day}: ")
+    if door != exit {
+      text.add("the wrong door.\n")
+    } else if knew_after(columns[at]) is some(knew) and knew < day {
+      text.add("a deduction.\n")
+      finishes.push((player.name, (day, knew)))
+    } else {
+      text.add("a lucky guess.\n")
+    }
+  }
+
+  text.add("A listener with no fact {when_known(listener)}.\n")
+  "{text}{outcome(finishes)} Type `start` to play again."
+}
+
+// The tests' names are no wider than a cell.
+fn row(label: Str, cells: [Text], last: Str) -> Text {
+  "{label.pad_end(14)}{cells.map(doors => doors.pad_end(7)).join("")}{last}\n"
+}
+
+// Each finish is a name, with the day that they chose and the day after which they knew.
+fn outcome(finishes: [(Text, (Int, Int))]) -> Text {
+  best =
+    finishes.map(finish => finish.1).min() else return "Nobody deduced the exit, so nobody wins."
+  var winners = finishes.filter(finish => finish.1 == best).map(finish => finish.0)
+  last = winners.pop() else panic("the best finish is somebody's")
+  if winners.is_empty() { "{last} wins!" } else { "{winners.join(", ")} and {last} share the win!" }
+}
+
+// The door that the answers have shown to everyone, if they have.
+pub fn evident_exit(answers: [Report]) -> Str? {
+  fitting = worlds.filter(world => answers.all(answer => world.bears_out(answer)))
+  exit = (try fitting.first()).exit
+  if fitting.all(world => world.exit == exit) { keepers[exit] } else { none }
+}
