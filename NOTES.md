@@ -31,5 +31,6 @@
 - Names of players and rooms are 1 to 12 ASCII letters or digits. Case is ignored everywhere.
 - A refusal begins with `! `. A line over 512 bytes is refused, and at the name prompt it ends the
   connection, as does a minute of silence there.
-- A player who falls 64 KB behind in reading is disconnected.
+- A player who falls 64 KB behind in reading is disconnected. So is one who sends part of a line and
+  then nothing for a minute.
 - `rooms` lists at most 20 rooms.

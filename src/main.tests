@@ -53,6 +53,30 @@ test "a bad line keeps the connection open, and quit closes it" with scenarios {
   })
 }
 
+test "a line can have 512 bytes, and no more" with scenarios {
+  with_server(() => {
+    sign_in("ann")
+    ending = each("", "\r")
+    expect send("ann", "help".pad_end(512) + ending).starts_with("rules ")
+    expect send("ann", "help".pad_end(513) + ending) == "! A line can have at most 512 bytes.\n"
+    expect send("ann", "help").starts_with("rules ")
+  })
+}
+
+test "at the name prompt, a long line or a minute of silence ends the connection" with scenarios {
+  with_server(() => {
+    _ = receive("wordy")
+    refusal = write_bytes("wordy", "{"x".repeat(513)}\n", 1s)
+    expect refusal.bytes() == "That line is too long. Goodbye.\n" and refusal.is_closed()
+
+    _ = receive("quiet")
+    wait(57s)
+    expect receive("quiet") == ""
+    goodbye = write_bytes("quiet", "", 5s)
+    expect goodbye.bytes() == "You took too long. Goodbye.\n" and goodbye.is_closed()
+  })
+}
+
 test "a shutdown tells an idle player, and doesn't wait for them" with scenarios {
   with_server(() => {
     sign_in("ann")
@@ -433,6 +457,41 @@ test "each room has a clock of its own, which stops when its game ends" with sce
     wait(61s)
     expect receive("cy").starts_with("cy ran out of time.")
     expect receive("di") == ""
+  })
+}
+
+test "a player who stops partway through a line still hears the game, and is dropped after a minute"
+    with scenarios {
+  with_server(() => {
+    _ = start_game("attic", ["ann", "bob", "cy"])
+    expect write_bytes("ann", "ask ash whe", 1s).bytes() == ""
+    _ = send("cy", "choose elm")
+    for name in ["ann", "bob"] { expect receive(name) == "cy has chosen a door.\n" }
+    wait(55s)
+    expect receive("bob") == ""
+    wait(5s)
+    expect receive("bob").starts_with("ann has left.\nIt's day 1, and your turn")
+    expect receive("ann") == "You took too long. Goodbye.\n"
+  })
+}
+
+test "a player who stops reading doesn't hold up the game, and is disconnected" with scenarios {
+  with_server(() => {
+    _ = start_game("attic", ["ann", "bob"])
+    _ = write_bytes("ann", "rules\n".repeat(300), 0s)
+    expect send("bob", "log").ends_with("It's day 1, and ann's turn.\n")
+    wait(2m)
+    expect receive("bob").starts_with("ann has left.\nIt's day 1, and your turn")
+  })
+}
+
+test "a player who falls 64 KB behind what the room says is disconnected" with scenarios {
+  with_server(() => {
+    gather("attic", ["ann", "bob"])
+    for _ in 0..30 { _ = send("bob", "leave\njoin attic\n".repeat(100)) }
+    reply = write_bytes("ann", "", 1s)
+    expect reply.bytes().ends_with("You fell too far behind.\n") and reply.is_closed()
+    expect receive("bob") == "ann has left.\n"
   })
 }
 
