@@ -134,9 +134,17 @@ pub fn choosing_tells_nothing(
 
   first = reply_to(edit one, name, :choose(door))
   second = reply_to(edit two, name, :choose(other_door))
-  prove (one.game is none) == (two.game is none)
-  prove look_alike(one, two, viewer)
   prove (first is :told(_)) == (second is :told(_))
+  prove (one.game is none) == (two.game is none)
+  prove if one.game is some(a) and two.game is some(b) {
+    a.names() == b.names() and a.asker() == b.asker()
+  }
+
+  prove look_alike(one, two, viewer)
+  prove if one.game is not none and first is :told(these) and second is :told(those) {
+    these.size == those.size and every at in 0..these.size { these[at].to == those[at].to }
+  }
+
   proof_only(reply_alike(one, first, two, second, viewer))
 }
 

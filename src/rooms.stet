@@ -133,6 +133,23 @@ pub fn Room.log(self, name: Str) -> Text {
 }
 
 pub fn Room.play(edit self, name: Str, move: Move) -> List<Message> {
+  // Only the player whose turn it is can ask or pass.
+  claim if succeeds and move is not :choose(_) {
+    (old self).game is some(game) and game.asker() is some(seat) and game.name(seat) == name
+  }
+
+  // Every member hears the question and its answer, as the game recorded them.
+  claim if succeeds and move is :ask(_) {
+    @game is some(game)
+      and game.history().last() is some((asker, clue))
+      and game.name(asker) == name
+      and every at, member in @members {
+        result.get(at) is some(message)
+          and message.to == member
+          and message.text == narration.exchange(name, clue)
+      }
+  }
+
   edit game = @game else fail Refusal.no_game
   seat = seat_of(game, name)
   ends_turn = game.asker() == seat
