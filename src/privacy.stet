@@ -178,7 +178,6 @@ pub proof fn log_tells_nothing(one: Room, two: Room, viewer: Str) {
   claim if one.log(viewer) returns first and two.log(viewer) returns second { first == second }
 
   if one.game is some(first) and two.game is some(second) {
-    same_in_public(first, second, viewer)
     if first.names().find(viewer) is some(seat) { logs_alike(first, second, seat) }
   }
 }
