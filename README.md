@@ -42,20 +42,38 @@ time has run out, the server shows the secrets and when each player knew:
     after day 3   ..C..  ..C..  ..C..
 
 ## What's proved
-- Each answer follows the keepers' cycles through every level of nesting, and the secret arrangement
-  never changes during a game.
-- Every starting fact is true, differs from the others, and leaves all five doors possible.
-- A player is said to have known from exactly the answer after which every arrangement that fits
-  their evidence has the same exit. The real exit is never shown as ruled out.
-- Only the player whose turn it is can ask, and a question uses one turn and one day.
-- A choice is final. It counts as a deduction exactly when it's the exit and the evidence had already
-  settled that. Only a deduction can win.
-- No move adds a turn, and each timeout uses one up or ends the game.
+- **Answers.** Each follows the keepers' cycles through every level of nesting. A game is played on
+  the arrangement that was drawn as it started, and that never changes.
+- **Facts.** Every starting fact is true, differs from the others, and leaves all five doors possible.
+  The keeper, day and doors that it names don't depend on the arrangement.
+- **Knowing.** A player is said to have known from exactly the answer after which every arrangement
+  that fits their evidence has the same exit. The doors shown as open are exactly those that could
+  still lead out, and always include the real one.
+- **Privacy.** Until a game ends, nothing that a room tells a player depends on a rival's fact, on
+  which door a rival chose, or on the arrangement, beyond the player's own fact and each yes or no.
+  That covers the opening, moves and their refusals, leaving, timeouts and `log`.
+- **Turns.** They go round the table four times. Only the player whose turn it is can ask or pass. A
+  question uses one turn and one day, and the room addresses it, with its answer, to every member. A
+  pass or a timeout uses just the turn. Choosing or leaving removes that player's turns, and no others.
+- **Winning.** A choice is final. It counts as a deduction exactly when it's the exit and the evidence
+  had already settled that. The winners are the deductions made on the earliest day, and of those,
+  the ones who knew first. So a guess never wins, and if anybody deduced the exit, somebody does.
+- **The clock.** Each new turn sets a deadline one turn's time ahead, and nothing moves it during that
+  turn. No move adds a turn, and each timeout uses one up or ends the game.
 
-These are about the game's core. Reading a typed question, and wording the facts, answers and ending,
-are **only tested**. So are picking the winner among those who deduced, keeping facts and choices
-private, delivering messages, rooms, and the clock that causes timeouts. That no two keepers share a
-cycle is checked at run time wherever it isn't proved.
+The proofs stop at the messages that a room returns, and are about calls that don't panic. They say
+nothing of how long a reply takes. The privacy proofs go method by method, in src/privacy.stet, so a
+new command needs one of its own.
+
+These are **only tested**:
+- Reading a typed command, and passing the question or door in it to the game.
+- The wording of facts, answers, the log and the ending, including whom the log names as each asker.
+- Delivering each message to the right connection, the list of rooms, and who is in which room.
+- The timer that notices a deadline, and the limits on lines, silence and slow readers.
+- That arrangements and facts vary from game to game. How evenly they're drawn isn't measured.
+
+That no two keepers share a cycle is checked at run time wherever it isn't proved, and so is that
+each member of a room has a seat in its game.
 
 ## The code
 | In src/ | What it has |
@@ -66,7 +84,10 @@ cycle is checked at run time wherever it isn't proved.
 | commands, grammar | what players type |
 | narration, ending | what players read |
 | rooms, hall | who hears what, and the state that connections share |
+| privacy | the proofs that a room gives nothing away |
 | talk, timer, main | one connection, the turn clock, and the options |
 
 src/main.tests plays against the whole server on a simulated network, and test/run.stet plays the
-largest games on the built one.
+largest games on the built one. Random games are checked line by line against a plain model that
+shares no code with the server: src/referee.tests predicts what each player is sent without knowing
+the secrets, and src/judge.tests works out the ending by brute force.
