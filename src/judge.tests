@@ -1,13 +1,16 @@
 // Works out what a game's ending should say, from what the players read, by keeping every
 // arrangement that still fits. Like the referee, it uses none of the server's code.
 
-import arrays
-
 pub const keepers = ["Ash", "Birch", "Cedar", "Dogwood", "Elm"]
 const patterns = ["LT", "TL", "LTT", "TLT", "TTL", "TLL", "LTL", "LLT"]
 
 // An arrangement, as positions in `patterns` and in `keepers`.
 data World { cycles: [Int; 5], exit: Int }
+
+fn World.of(cycles: [Int], exit: Int) -> World {
+  [a, b, c, d, e] = cycles else panic("each keeper has one cycle")
+  World { cycles: [a, b, c, d, e], exit }
+}
 
 // Something that a player read. It starts from whether one of the doors leads out, and each speaker
 // (a keeper and a day) who lies flips that. With no doors, it's about whether the last one lies.
@@ -46,23 +49,20 @@ fn all_worlds() -> List<World> {
     })
   }
 
-  dealt.flat_map(c => List.filled_by(5, exit => World {
-    cycles: [c[0], c[1], c[2], c[3], c[4]],
-    exit,
-  }))
+  dealt.flat_map(cycles => List.filled_by(5, exit => World.of(cycles, exit)))
 }
 
 const worlds = all_worlds()
 
 fn read_secret(ending: Str) -> World {
   exit = keepers.find_where(keeper => ending.contains("{keeper}'s door leads out."))
-  cycles = arrays.map(keepers, keeper => {
+  cycles = keepers.map(keeper => {
     patterns.find_where(
       pattern => [",", "."].any(end => ending.contains("{keeper} {pattern}{end}"))
     ) else panic("no cycle for {keeper} in {ending}")
   })
 
-  World { cycles, exit: exit else panic("no exit in {ending}") }
+  World.of(cycles, exit else panic("no exit in {ending}"))
 }
 
 pub data Player {
