@@ -1,20 +1,25 @@
 with Shared = hall.new(1m)
 
-// Does what a connection does with a line, under a connection's limits, and returns the reply.
-fn reply_to(name: Str, line: Str) -> Text {
-  tasks.isolated(limits: options.limits, () => {
+// Does what a connection does with a line, and returns the reply.
+fn reply_to(name: Str, line: Str, limits: tasks.Limits = options.limits) -> Text {
+  tasks.isolated(limits: limits, () => {
     run_command(name, line)
     shared_state.change(Shared, (state, _) => state.take_outbox(name)).text
   })
+}
+
+fn arrive(name: Str) {
+  expect shared_state.change(Shared, (state, _) => state.arrive(name))
 }
 
 // Each of these players waits in a room of their own. The rooms are opened in no particular order.
 fn crowd_in(count: Int) {
   for i in 0..count {
     number = (i * 7919 % count).zero_pad(8)
-    name = "user{number}"
-    expect shared_state.change(Shared, (state, _) => state.arrive(name))
-    run_command(name, "join room{number}")
+    tasks.isolated(limits: options.limits, () => {
+      arrive("user{number}")
+      run_command("user{number}", "join room{number}")
+    })
   }
 }
 
@@ -22,4 +27,25 @@ test "asking for the list of rooms is safe when there are 20,000 of them" {
   crowd_in(20_000)
   expect reply_to("user00000000", "rooms")
     .ends_with("room00000019: user00000019\n...and 19980 more.\n")
+}
+
+// A connection that goes over its memory limit is ended. So whatever grows with the crowd would, on
+// a large enough server, cost a player their seat.
+test "no command needs memory for each of the other players" {
+  crowd_in(20_000)
+  too_little_for_a_crowd = tasks.Limits { memory: 128 << 10 }
+  arrive("ann")
+  lines = [
+    "join attic", "rooms", "help", "rules", "start", "ask a b lies", "pass", "log", "choose elm",
+    "leave",
+  ]
+  for entry in commands.help.lines() {
+    word = entry.cut(' ').0
+    expect word == "quit" or lines.any(line => line.cut(' ').0 == word)
+  }
+
+  for line in lines {
+    reply = reply_to("ann", line, too_little_for_a_crowd)
+    expect reply != "" and not reply.starts_with("!")
+  }
 }
