@@ -75,15 +75,23 @@ pub fn Hall.time_out(edit self, edit tx: Tx, room_name: Str, now: MonotonicTime)
 
 fn Hall.room_of(self, name: Str) -> Text { @guests.at(name).room else fail Refusal.not_in_room }
 
+// This keeps only the names that it lists. All of them might not fit in a connection's memory.
 fn Hall.open_rooms(self) -> Text {
-  open = @rooms.keys_where((_, room) => room.refusal_to_join() is none).sorted()
-  if open.is_empty() {
+  var listed = List<Text>(), open_count = 0
+  @rooms.each((room_name, room) => {
+    if room.refusal_to_join() is not none { return }
+    open_count += 1
+    if listed.size == max_rooms_listed and room_name > listed[max_rooms_listed - 1] { return }
+    listed.insert(listed.partition_point(other => other < room_name), room_name)
+    listed.truncate(max_rooms_listed)
+  })
+
+  if listed.is_empty() {
     return "No room has a free seat. Type `join ROOM` to open one."
   }
 
-  var lines = open.first_items(max_rooms_listed)
-    .map(room_name => "{room_name}: {@rooms.at(room_name).members.join(", ")}")
-  if open.size > max_rooms_listed { lines.push("...and {open.size - max_rooms_listed} more.") }
+  var lines = listed.map(room_name => "{room_name}: {@rooms.at(room_name).members.join(", ")}")
+  if open_count > listed.size { lines.push("...and {open_count - listed.size} more.") }
   lines.join("\n")
 }
 

@@ -16,10 +16,8 @@ fn arrive(name: Str) {
 fn crowd_in(count: Int) {
   for i in 0..count {
     number = (i * 7919 % count).zero_pad(8)
-    tasks.isolated(limits: options.limits, () => {
-      arrive("user{number}")
-      run_command("user{number}", "join room{number}")
-    })
+    tasks.isolated(limits: options.limits, () => arrive("user{number}"))
+    _ = reply_to("user{number}", "join room{number}")
   }
 }
 
@@ -27,6 +25,14 @@ test "asking for the list of rooms is safe when there are 20,000 of them" {
   crowd_in(20_000)
   expect reply_to("user00000000", "rooms")
     .ends_with("room00000019: user00000019\n...and 19980 more.\n")
+}
+
+test "the list has the first 20 rooms in order, and counts the rest" {
+  count = each(1, 19, 20, 21, 50)
+  crowd_in(count)
+  listed = List.filled_by(min(count, 20), i => "room{i.zero_pad(8)}: user{i.zero_pad(8)}\n")
+  rest = if count > 20 { "...and {count - 20} more.\n" } else { "" }
+  expect reply_to("user00000000", "rooms") == listed.join("") + rest
 }
 
 // A connection that goes over its memory limit is ended. So whatever grows with the crowd would, on
