@@ -14,18 +14,19 @@ pub const idle_question = "ask a a says b says b says c says c lies"
 
 pub fn port() -> net.Port { settings.port("PORT") else panic("PORT isn't set") }
 
-// Runs `work` while the server is up, and then checks that it stops cleanly.
-pub fn with_server<E>(work: fn() fails E) {
+// Runs `work` while the server is up, and then checks that it stops cleanly, and in time.
+pub fn with_server<E>(work: fn() fails E, turn_time: Duration = 3m) {
   program = Env.get("PROGRAM") else panic("PROGRAM isn't set")
-  command = exec.any_program(program, ["--listen", "127.0.0.1:{port()}"])
+  command =
+    exec.any_program(program, ["--listen", "127.0.0.1:{port()}", "--turn-time", "{turn_time}"])
   :started(server) = exec.start(command, exec.Start { output: :pipe, error: :inherit })
     else panic("the server didn't start")
   if Exec.stream(server, :output)?.next() is none { panic("the server didn't start") }
 
   work()
 
-  // On Windows, :term is a kill.
-  stopped = exec.stop(server, :term, 10s)
+  // The server gives itself 4 s to shut down. On Windows, :term is a kill.
+  stopped = exec.stop(server, :term, 5s)
   if stopped is not :exited(0) and Process.system() is not :windows {
     panic("the server didn't stop cleanly")
   }
