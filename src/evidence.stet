@@ -1,5 +1,6 @@
 // What follows from a list of clues, by trying every arrangement.
 import ./keepers { Arrangement, Keeper }
+import ./sieve { Sieve, max_clues }
 import ./statements { Statement, is_so }
 
 // A starting fact, or a question with its answer.
@@ -22,43 +23,37 @@ pub spec fn settles_exit(clues: [Clue]) -> Bool {
   }
 }
 
-// Returns how many clues the arrangement fits before the first one that contradicts it.
-fn clues_fitted(arrangement: Arrangement, clues: [Clue]) -> Size {
-  claim result <= clues.size
-  claim every count in 0..=clues.size { (count <= result) == fits(arrangement, clues[..count]) }
-
-  clues.find_where(clue => clue.statement.holds_in(arrangement) != clue.is_true) else clues.size
-}
-
 // Returns how many clues can be heard with the door still a possible exit.
-fn clues_survived(door: Keeper, clues: [Clue]) -> Size {
-  claim every count in 0..=clues.size { (count <= result) == could_lead_out(door, clues[..count]) }
+fn clues_survived(door: Keeper, sieve: Sieve) -> Size {
+  claim every count in 0..=sieve.clues.size {
+    (count <= result) == could_lead_out(door, sieve.clues[..count])
+  }
 
   var most: Size = 0
   spec var best = Arrangement { cycles: [:lt, :tl, :ltt, :tlt, :ttl], exit: door }
-  for number in 0..keepers.assignment_count {
-    invariant best.exit == door and most <= clues_fitted(best, clues)
+  for at, cycles in keepers.catalog.entries {
+    invariant best.exit == door and most <= sieve.clues_fitted(best)
     invariant every tried: Arrangement {
-      if tried.exit == door and keepers.number_of(tried.cycles) < number {
-        clues_fitted(tried, clues) <= most
+      if tried.exit == door and keepers.catalog.entries[..at].has(tried.cycles) {
+        sieve.clues_fitted(tried) <= most
       }
     }
 
-    cycles = keepers.cycles_of(number)
-    if not keepers.are_different(cycles) { continue }
     arrangement = Arrangement { cycles, exit: door }
-    fitted = clues_fitted(arrangement, clues)
+    fitted = sieve.clues_fitted(arrangement)
     if fitted > most {
       most = fitted
       spec best = arrangement
     }
   }
 
+  prove every arrangement: Arrangement { keepers.catalog.entries.has(arrangement.cycles) }
   most
 }
 
 // Returns the doors that could still lead out after no clues, after one, and so on.
 pub fn possible_exits(clues: [Clue]) -> List<List<Keeper>> {
+  require clues.size <= max_clues
   claim result.size == clues.size + 1
   claim every count in 0..=clues.size, door: Keeper {
     result[count].has(door) == could_lead_out(door, clues[..count])
@@ -66,6 +61,7 @@ pub fn possible_exits(clues: [Clue]) -> List<List<Keeper>> {
 
   claim every count in 0..=clues.size { (result[count].size <= 1) == settles_exit(clues[..count]) }
 
-  survived = Keeper.all.map(door => clues_survived(door, clues))
+  sieve = Sieve(clues)
+  survived = Keeper.all.map(door => clues_survived(door, sieve))
   List.filled_by(clues.size + 1, count => Keeper.all.filter(door => count <= survived[Int(door)]))
 }

@@ -93,6 +93,19 @@ pub spec fn number_of(cycles: [Cycle; keeper_count]) -> Int {
     + 4096 * Int(cycles[4])
 }
 
+// Every way to give the keepers different cycles.
+pub type Catalog { pub readonly entries: List<[Cycle; keeper_count]> }
+  claim every cycles in @entries { are_different(cycles) }
+  claim every arrangement: Arrangement { @entries.has(arrangement.cycles) }
+
+pub const catalog = Catalog()
+
+fn Catalog.new() -> Catalog {
+  all = List.filled_by(assignment_count, number => cycles_of(number))
+  prove every arrangement: Arrangement { all[number_of(arrangement.cycles)] == arrangement.cycles }
+  Catalog { entries: all.filter(cycles => are_different(cycles)) }
+}
+
 // Every arrangement is equally likely.
 pub fn random_arrangement() -> Arrangement {
   exit = Keeper.all[Random.below(keeper_count)]

@@ -1,5 +1,5 @@
 // What can be asked about, and whether it's so in a given arrangement.
-import ./keepers { Arrangement, Keeper }
+import ./keepers { Arrangement, Cycle, Keeper }
 
 // One level of nesting: "this keeper would say, on this day, that …".
 pub data Speaker { keeper: Keeper, day: Int }
@@ -38,6 +38,47 @@ pub fn Statement.holds_in(self, arrangement: Arrangement) -> Bool {
   }
 
   holds
+}
+
+// Whether the statement would hold if this door led out and nobody ever lied.
+pub fn Statement.names(self, door: Keeper) -> Bool {
+  @topic is :leads_out(doors) and doors.has(door)
+}
+
+// Whether the keeper, if they have this cycle, flips the statement an odd number of times.
+pub fn Statement.is_flipped_by(self, keeper: Keeper, cycle: Cycle) -> Bool {
+  claim result == flips(keeper, cycle, @speakers, @topic)
+
+  var is_flipped = @topic is :lies(liar, day) and liar == keeper and cycle.lies_on(day)
+  for at, speaker in reverse @speakers {
+    invariant is_flipped == flips(keeper, cycle, @speakers[at..], @topic)
+
+    if speaker.keeper == keeper and cycle.lies_on(speaker.day) { is_flipped = not is_flipped }
+  }
+
+  is_flipped
+}
+
+pub spec fn flips(keeper: Keeper, cycle: Cycle, speakers: [Speaker], topic: Topic) -> Bool {
+  outer =
+    speakers.first() else return topic is :lies(liar, day) and liar == keeper and cycle.lies_on(day)
+  flips(keeper, cycle, speakers[1..], topic)
+    != (outer.keeper == keeper and cycle.lies_on(outer.day))
+}
+
+// The order of the lies doesn't matter, so they can be counted a keeper at a time.
+pub proof fn flips_add_up(arrangement: Arrangement, speakers: [Speaker], topic: Topic) {
+  claim {
+    [a, b, c, d, e] = arrangement.cycles
+    is_named = topic is :leads_out(doors) and doors.has(arrangement.exit)
+    is_so(arrangement, speakers, topic)
+      == (((((is_named != flips(:ash, a, speakers, topic)) != flips(:birch, b, speakers, topic))
+            != flips(:cedar, c, speakers, topic))
+          != flips(:dogwood, d, speakers, topic))
+        != flips(:elm, e, speakers, topic))
+  }
+
+  if not speakers.is_empty() { flips_add_up(arrangement, speakers[1..], topic) }
 }
 
 // The old riddle's trick never misleads: a keeper who's asked what they themselves would say gives
