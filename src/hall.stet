@@ -6,7 +6,7 @@ import ./commands { Command }
 import ./narration
 import ./rooms { Message, Refusal, Room }
 
-const max_outbox_size = 64 << 10  // A player who falls further behind than this is disconnected.
+pub const max_outbox_size = 64 << 10  // A player who falls further behind is disconnected.
 const max_rooms_listed = 20
 const output_added = tasks.Notify.new()
 

@@ -11,6 +11,8 @@ const max_line_size = 512
 pub const options: listener.Options = listener.Options {
   shutdown_timeout: 4s,
   files_per_connection: 0,
+  // For a player who doesn't read, there's the output that's being sent, and then a full outbox.
+  memory_per_connection: 4 * hall.max_outbox_size,
   limits: tasks.Limits { cpu: :per_slice(10s), memory: 1 << 20 },
 }
 

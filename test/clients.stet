@@ -16,7 +16,7 @@ pub const idle_question = "ask a a says b says b says c says c lies"
 pub fn port() -> net.Port { settings.port("PORT") else panic("PORT isn't set") }
 
 // Runs `work` while the server is up, and then checks that it stops cleanly, and in time.
-pub fn with_server<E>(work: fn() fails E, turn_time: Duration = 3m, memory: system.Setting = "1G") {
+pub fn with_server<E>(work: fn() fails E, turn_time: Duration = 3m, memory: system.Setting = "4G") {
   program = Env.get("PROGRAM") else panic("PROGRAM isn't set")
   command =
     exec.any_program(program, ["--listen", "127.0.0.1:{port()}", "--turn-time", "{turn_time}"])
