@@ -475,6 +475,15 @@ test "a player who stops partway through a line still hears the game, and is dro
   })
 }
 
+test "a player who is partway through a line that's too long still hears the game" with scenarios {
+  with_server(() => {
+    _ = start_game("attic", ["ann", "bob"])
+    expect write_bytes("bob", "x".repeat(600), 1s).bytes() == ""
+    _ = send("ann", "ask ash whether ash lies")
+    expect receive("bob").contains("Ash says NO.")
+  })
+}
+
 test "a player who stops reading doesn't hold up the game, and is disconnected" with scenarios {
   with_server(() => {
     _ = start_game("attic", ["ann", "bob"])
