@@ -484,6 +484,28 @@ test "a player who is partway through a line that's too long still hears the gam
   })
 }
 
+test "wherever a line pauses, the player hears the game, and the line gets one reply"
+    with scenarios {
+  with_server(() => {
+    _ = start_game("attic", ["ann", "bob"])
+    size = each(4, 512, 513, 516, 1024, 1025, 1028, 5000)
+    line = "pass".pad_start(size) + each("\n", "\r\n")
+    pause = each(1, size / 2, size - 4, line.size - 1)
+    expect write_bytes("bob", line[..pause], 1s).bytes() == ""
+    _ = send("ann", "pass")
+    expect receive("bob").starts_with("ann passes.\nIt's day 1, and your turn")
+
+    reply = if size <= 512 {
+      "bob passes.\nIt's day 1, and ann's turn.\n"
+    } else {
+      "! A line can have at most 512 bytes.\n"
+    }
+
+    expect write_bytes("bob", line[pause..], 1s).bytes() == reply
+    expect send("bob", "log").starts_with("Only you know")
+  })
+}
+
 test "a player who stops reading doesn't hold up the game, and is disconnected" with scenarios {
   with_server(() => {
     _ = start_game("attic", ["ann", "bob"])
