@@ -464,7 +464,8 @@ test "a player who stops partway through a line still hears the game, and is dro
     with scenarios {
   with_server(() => {
     _ = start_game("attic", ["ann", "bob", "cy"])
-    expect write_bytes("ann", "ask ash whe", 1s).bytes() == ""
+    start = "ask ash whe".pad_start(each(11, 513, 1024, 5000))
+    expect write_bytes("ann", start, 1s).bytes() == ""
     _ = send("cy", "choose elm")
     for name in ["ann", "bob"] { expect receive(name) == "cy has chosen a door.\n" }
     wait(55s)

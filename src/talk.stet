@@ -32,12 +32,13 @@ pub fn handle_connection(edit connection: listener.Connection) {
   // A player may listen for a long time. TCP keepalive drops a dead one.
   connection.read_timeout = connection.idle_timeout
   connection.idle_timeout = forever
+  var is_too_long = false
   loop {
     outbox = shared_state.change(Shared, (state, _) => state.take_outbox(name))
     connection.send(outbox.text)
     if outbox.is_last { return }
 
-    line = read_command(edit connection, name) else continue
+    line = read_command(edit connection, name, edit is_too_long) else continue
     if line == "quit" { return connection.send("Goodbye.\n") }
     if line != "" { run_command(name, line) }
   }
@@ -68,21 +69,26 @@ fn sign_in(edit connection: listener.Connection) -> Presence {
   }
 }
 
-// Returns none if there's output to send first, or if the line was too long.
-fn read_command(edit connection: listener.Connection, name: Str) -> Text? {
+// Returns none if there's output to send first, or if the line is too long. Such a line is dropped
+// a piece at a time, so that output still goes out, and `is_too_long` is set until it ends.
+fn read_command(edit connection: listener.Connection, name: Str, edit is_too_long: Bool) -> Text? {
   connection.mark_idle()
-  line = connection.read_line_or(
+  line = try (connection.read_line_or(
     max_line_size,
     hall.output_signal(name),
     () => shared_state.read(Shared, state => state.has_output(name)),
   ) catch :too_long {
-    // A stray paste shouldn't cost a player their game.
-    connection.skip_line()
-    connection.send("! A line can have at most {max_line_size} bytes.\n")
+    connection.skip(max_line_size)
+    is_too_long = true
     return none
-  }
+  })
 
-  normalize(try line)
+  if not is_too_long { return normalize(line) }
+
+  // A stray paste shouldn't cost a player their game.
+  is_too_long = false
+  connection.send("! A line can have at most {max_line_size} bytes.\n")
+  none
 }
 
 fn normalize(line: [u8]) -> Text { line.utf8_lossy().trim().lower_ascii() }
