@@ -103,6 +103,35 @@ pub fn Game.new(secret: Arrangement, names: [Text], edit rng: random.Rng) -> Gam
 // This is for claims in other modules, whose code can't see the secret.
 pub spec fn Game.is_played_on(self, secret: Arrangement) -> Bool { @record.secret == secret }
 
+// Whether this is the same game, later on: the same secret, seats and facts, with every answer and
+// choice still standing.
+pub spec fn Game.continues(self, before: Game) -> Bool {
+  @record.secret == before.record.secret
+    and @record.answers.starts_with(before.record.answers)
+    and keeps_seats(before.record.players, @record.players)
+    and keeps_choices(before.record.players, @record.players)
+}
+
+// Whether just the current turn has been used up since `before`, and this many days have passed.
+pub spec fn Game.is_one_turn_after(self, before: Game, days: Int) -> Bool {
+  not before.turns.is_empty()
+    and @turns == before.turns[1..]
+    and @record.answers.size == before.record.answers.size + days
+    and @record.players == before.record.players
+}
+
+pub spec fn Game.waits_only_for(self, seat: Seat) -> Bool {
+  @is_closed or every other, player in @record.players { other == seat or not is_playing(player) }
+}
+
+pub spec fn Game.door_chosen(self, seat: Seat) -> Keeper? {
+  @record.players.get(seat)?.choice?.door
+}
+
+pub spec fn Game.has_left(self, seat: Seat) -> Bool {
+  @record.players.get(seat)?.left_after is not none
+}
+
 // Whether two games differ only in what's hidden from the viewer: the arrangement, the other
 // players' facts, and which doors they chose.
 pub spec fn Game.looks_like(self, other: Game, viewer: Str) -> Bool {
@@ -222,7 +251,7 @@ pub fn Game.pass(edit self, seat: Seat) {
 }
 
 // One player's turns are gone. The rest stay in order, and nothing else changes for anybody else.
-spec fn only_retires(before: Game, after: Game, seat: Seat) -> Bool {
+pub spec fn only_retires(before: Game, after: Game, seat: Seat) -> Bool {
   after.turns == before.turns.filter(turn => turn != seat)
     and after.record.answers == before.record.answers
     and after.is_closed == before.is_closed

@@ -36,6 +36,10 @@ pub type Room {
     if (old self).game is not none and @game is none { @deadline is none }
   }
   claim every method { @turn_time == (old self).turn_time }
+  // A game under way is never swapped for another.
+  claim every method {
+    if (old self).game is some(before) and @game is some(after) { after.continues(before) }
+  }
 
 // The last chance to choose counts as one more turn.
 spec fn is_same_turn(before: Game, after: Game) -> Bool {
@@ -83,6 +87,19 @@ pub fn Room.join(edit self, name: Str) -> List<Message> {
 }
 
 pub fn Room.leave(edit self, name: Str) -> List<Message> {
+  // Just that player's turns are gone, and the game ends only if nobody else is still playing.
+  claim if (old self).game is some(before) and before.names().find(name) is some(seat) {
+    (@game is none) == before.waits_only_for(seat)
+      and if @game is some(after) {
+        after.has_left(seat) and games.only_retires(before, after, seat)
+      }
+  }
+
+  // If this ends the game, everyone is sent its ending.
+  claim if (old self).game is not none and @game is none {
+    last Room.carry_on returned told and result.ends_with(told)
+  }
+
   @members.retain(member => member != name)
   news = @tell_all("{name} has left.")
   edit game = @game else return news
@@ -150,6 +167,38 @@ pub fn Room.play(edit self, name: Str, move: Move) -> List<Message> {
       }
   }
 
+  // A move is refused only if it's out of turn, can't be read or is a second choice.
+  claim if (old self).game is some(before)
+      and not before.is_over()
+      and before.names().find(name) is some(seat) {
+    succeeds == match move {
+      :ask(text) => before.asker() == seat and grammar.parse_question(text, before.day()) returns _
+      :pass => before.asker() == seat
+      :choose(_) => before.door_chosen(seat) is none
+    }
+  }
+
+  // A question uses one turn and one day, and a pass just the turn. A choice is of the door that
+  // was named, takes away just that player's turns, and ends the game only if nobody else is
+  // playing.
+  claim if succeeds
+      and (old self).game is some(before)
+      and before.names().find(name) is some(seat) {
+    match move {
+      :ask(_) => @game is some(after) and after.is_one_turn_after(before, days: 1)
+      :pass => @game is some(after) and after.is_one_turn_after(before, days: 0)
+      :choose(door) => (@game is none) == before.waits_only_for(seat)
+        and if @game is some(after) {
+          after.door_chosen(seat) == door and games.only_retires(before, after, seat)
+        }
+    }
+  }
+
+  // If this ends the game, everyone is sent its ending.
+  claim if succeeds and @game is none {
+    last Room.carry_on returned told and result.ends_with(told)
+  }
+
   edit game = @game else fail Refusal.no_game
   seat = seat_of(game, name)
   ends_turn = game.asker() == seat
@@ -188,6 +237,14 @@ pub fn Room.time_out(edit self) -> List<Message> {
     not is_same_turn(before, after)
   }
 
+  // It costs that one turn, and no day.
+  claim if (old self).game is some(before) and before.asker() is not none {
+    @game is some(after) and after.is_one_turn_after(before, days: 0)
+  }
+
+  // If this ends the game, everyone is sent its ending.
+  claim if @game is none { last Room.carry_on returned told and result.ends_with(told) }
+
   edit game = @game else panic("only a room with a game has a deadline")
   news = if game.asker() is some(seat) {
     "{game.name(seat)} ran out of time."
@@ -207,6 +264,13 @@ fn Room.carry_on(edit self, is_new_turn: Bool) -> List<Message> {
     result.size == (if is_new_turn { @members.size } else { 0 }) and every at, message in result {
       message.to == @members[at]
         and message.text == narration.prompt(game, seat_of(game, message.to))
+    }
+  }
+
+  // Every member is sent the ending of the game that they played.
+  claim if (old self).game?.reveal() is some(record) {
+    result.size == @members.size and every at, message in result {
+      message.to == @members[at] and message.text == ending.text(record)
     }
   }
 
