@@ -15,14 +15,16 @@ pub const idle_question = "ask a a says b says b says c says c lies"
 
 pub fn port() -> net.Port { settings.port("PORT") else panic("PORT isn't set") }
 
+pub fn command(turn_time: Duration = 3m) -> exec.Command {
+  program = Env.get("PROGRAM") else panic("PROGRAM isn't set")
+  exec.any_program(program, ["--listen", "127.0.0.1:{port()}", "--turn-time", "{turn_time}"])
+}
+
 // Runs `work` while the server is up, and then checks that it stops cleanly, and in time.
 pub fn with_server<E>(work: fn() fails E, turn_time: Duration = 3m, memory: system.Setting = "4G") {
-  program = Env.get("PROGRAM") else panic("PROGRAM isn't set")
-  command =
-    exec.any_program(program, ["--listen", "127.0.0.1:{port()}", "--turn-time", "{turn_time}"])
   limit = exec.EnvVar { name: "STET_MEMORY", value: memory }
   start = exec.Start { output: :pipe, error: :inherit, settings: [limit] }
-  :started(server) = exec.start(command, start) else panic("the server didn't start")
+  :started(server) = exec.start(command(turn_time), start) else panic("the server didn't start")
   if Exec.stream(server, :output)?.next() is none { panic("the server didn't start") }
 
   work()
