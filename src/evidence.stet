@@ -32,6 +32,7 @@ fn clues_survived(door: Keeper, sieve: Sieve) -> Size {
   var most: Size = 0
   spec var best = Arrangement { cycles: [:lt, :tl, :ltt, :tlt, :ttl], exit: door }
   for at, cycles in keepers.catalog.entries {
+    // `best` fits that many clues, and nothing that has been tried fits more.
     invariant best.exit == door and most <= sieve.clues_fitted(best)
     invariant every tried: Arrangement {
       if tried.exit == door and keepers.catalog.entries[..at].has(tried.cycles) {

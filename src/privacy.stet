@@ -53,6 +53,8 @@ pub fn opening_tells_nothing(
   prove look_alike(one, two, viewer)
   prove first.size == second.size
   prove every at in 0..first.size { first[at].to == second[at].to }
+
+  // Each member is sent the opening, then their own fact, and then the first prompt.
   prove every at in 0..count { first[at].text == second[at].text }
   prove every at in count..2 * count { first[at].to != viewer or first[at].text == second[at].text }
   prove every at in 2 * count..first.size { first[at].text == second[at].text }

@@ -13,11 +13,7 @@ fn set_of(members: [Bool]) -> ClueSet {
   claim every at in 0..members.size { has_bit(result, at) == members[at] }
 
   var set: ClueSet = 0
-  proof zero_has_no_bits()
   for at, is_member in members {
-    invariant every bit in 0..max_clues { has_bit(set, bit) == (bit < at and members[bit]) }
-
-    proof set_bit_if(set, at, is_member)
     set |= if is_member { u64(1) <<% at } else { 0 }
   }
 

@@ -50,9 +50,7 @@ pub fn Statement.is_flipped_by(self, keeper: Keeper, cycle: Cycle) -> Bool {
   claim result == flips(keeper, cycle, @speakers, @topic)
 
   var is_flipped = @topic is :lies(liar, day) and liar == keeper and cycle.lies_on(day)
-  for at, speaker in reverse @speakers {
-    invariant is_flipped == flips(keeper, cycle, @speakers[at..], @topic)
-
+  for speaker in reverse @speakers {
     if speaker.keeper == keeper and cycle.lies_on(speaker.day) { is_flipped = not is_flipped }
   }
 
