@@ -7,6 +7,12 @@
   as in English reported speech. What a keeper "said" is what they would have said if asked.
 - **What counts as evidence?** Here it's the public rules, a player's own fact and the answers that
   they heard. What one might read into a rival's questions, or into a rival's choosing, doesn't count.
+- **Should a half-sent line cost a seat?** Here a minute of silence partway through a line does. A
+  line-by-line client never meets that, but one that sends each key would, well within a turn's
+  time. The alternative is to wait for as long as the connection is alive.
+- **Are players strangers?** Here they're trusted. One person can take several seats and pool their
+  facts, any member can start a game before the others arrive, and nothing limits how fast a client
+  sends. The alternative is private rooms, a vote to start, and limits for each address.
 
 ## Rules that must always hold
 1. Every answer follows the keepers' fixed cycles, through each level of nesting.
@@ -16,6 +22,8 @@
 5. Only the player whose turn it is can ask. Everyone hears the answer, and one day passes.
 6. My choice is final, and a guess never beats a deduction.
 7. A player who goes silent or disconnects can't hold up the game for good.
+8. A crowd never costs me my seat: newcomers are turned away before memory runs out. Nor do other
+   people's games freeze the server as they end.
 
 ## Other rules that a player would notice
 - Of those who deduce the exit on the same day, whoever knew first wins. If that ties too, they share.
@@ -33,4 +41,4 @@
   connection, as does a minute of silence there.
 - A player who falls 64 KB behind in reading is disconnected. So is one who sends part of a line and
   then nothing for a minute.
-- `rooms` lists at most 20 rooms.
+- `rooms` lists the first 20 rooms by name that have a free seat, and counts the rest.

@@ -7,7 +7,9 @@ A deduction contest for up to five players, served over TCP to any line-by-line 
     nc 127.0.0.1 9000                     # each player, in their own terminal
 
 Type a name, then `join attic`, and `start` once everyone is there. Alone, it's practice. `rules` and
-`help` explain the rest. Nothing is saved, and there are no passwords or encryption.
+`help` explain the rest. Nothing is saved, and there are no passwords or encryption. The server admits
+2,048 players for each GB of its memory limit (`STET_MEMORY`, or else the machine's), if it has the
+file descriptors, and tells the rest that it's full.
 
 ## The game
 Ash, Birch, Cedar, Dogwood and Elm each keep a door, and one door leads out. Each keeper lies (L) or
@@ -55,6 +57,9 @@ time has run out, the server shows the secrets and when each player knew:
 - **Turns.** They go round the table four times. Only the player whose turn it is can ask or pass. A
   question uses one turn and one day, and the room addresses it, with its answer, to every member. A
   pass or a timeout uses just the turn. Choosing or leaving removes that player's turns, and no others.
+  A room never refuses a pass or a readable question on a player's own turn, or their first choice.
+- **Ending.** A game ends exactly when everyone has chosen or left, or the last chance times out. The
+  room then addresses that game's ending to every member.
 - **Winning.** A choice is final. It counts as a deduction exactly when it's the exit and the evidence
   had already settled that. The winners are the deductions made on the earliest day, and of those,
   the ones who knew first. So a guess never wins, and if anybody deduced the exit, somebody does.
@@ -66,20 +71,23 @@ nothing of how long a reply takes. The privacy proofs go method by method, in sr
 new command needs one of its own.
 
 These are **only tested**:
-- Reading a typed command, and passing the question or door in it to the game.
+- Reading a typed command, and passing the question in it to the game.
 - The wording of facts, answers, the log and the ending, including whom the log names as each asker.
 - Delivering each message to the right connection, the list of rooms, and who is in which room.
 - The timer that notices a deadline, and the limits on lines, silence and slow readers.
+- That others are still served when hundreds of games end at once, when clients fill the server and
+  don't read, and when there are 20,000 rooms.
 - That arrangements and facts vary from game to game. How evenly they're drawn isn't measured.
 
 That no two keepers share a cycle is checked at run time wherever it isn't proved, and so is that
-each member of a room has a seat in its game.
+each member of a room has a seat in its game, and that a player has at most 64 clues to be judged on.
 
 ## The code
 | In src/ | What it has |
 |-|-|
 | keepers, statements | cycles and arrangements, and how a nested question is answered |
-| evidence, facts | what follows from clues, and the starting facts |
+| evidence, sieve | what follows from clues, and the fast way to try an arrangement against them |
+| facts | the starting facts |
 | games, results | turns and choices, and the judging of a finished game |
 | commands, grammar | what players type |
 | narration, ending | what players read |
@@ -87,7 +95,7 @@ each member of a room has a seat in its game.
 | privacy | the proofs that a room gives nothing away |
 | talk, timer, main | one connection, the turn clock, and the options |
 
-src/main.tests plays against the whole server on a simulated network, and test/run.stet plays the
-largest games on the built one. Random games are checked line by line against a plain model that
-shares no code with the server: src/referee.tests predicts what each player is sent without knowing
-the secrets, and src/judge.tests works out the ending by brute force.
+src/main.tests plays against the whole server on a simulated network, and the scripts in test/ try
+the largest games and crowds on the built one. Random games are checked line by line against a plain
+model that shares no code with the server: src/referee.tests predicts what each player is sent
+without knowing the secrets, and src/judge.tests works out the ending by brute force.
