@@ -1,18 +1,7 @@
 # Notes
 
 ## Open questions about the spec
-- **Who wins?** The spec doesn't say. Here it's whoever first chooses the exit with enough evidence
-  to know it. A lucky guess never wins, so a game can have no winner.
-- **Whose "yesterday" is it inside a nested question?** Here it's always the asker's, at any depth,
-  as in English reported speech. What a keeper "said" is what they would have said if asked.
-- **What counts as evidence?** Here it's the public rules, a player's own fact and the answers that
-  they heard. What one might read into a rival's questions, or into a rival's choosing, doesn't count.
-- **Should a half-sent line cost a seat?** Here a minute of silence partway through a line does. A
-  line-by-line client never meets that, but one that sends each key would, well within a turn's
-  time. The alternative is to wait for as long as the connection is alive.
-- **Are players strangers?** Here they're trusted. One person can take several seats and pool their
-  facts, any member can start a game before the others arrive, and nothing limits how fast a client
-  sends. The alternative is private rooms, a vote to start, and limits for each address.
+None. The owner has settled the five that were here, and their answers are among the rules below.
 
 ## Rules that must always hold
 1. Every answer follows the keepers' fixed cycles, through each level of nesting.
@@ -24,21 +13,58 @@
 7. A player who goes silent or disconnects can't hold up the game for good.
 8. A crowd never costs me my seat: newcomers are turned away before memory runs out. Nor do other
    people's games freeze the server as they end.
+9. In a match, a game's winners score more in it than anybody else, a guess scores nothing, and my
+   total is exactly the sum of my points.
+10. Scores give away nothing about a game that isn't over.
+11. If nobody leaves a match, everyone asks first equally often.
 
 ## Other rules that a player would notice
+- Evidence is the public rules, a player's own fact and the answers that they heard. What one might
+  read into a rival's questions, or into a rival's choosing, doesn't count.
+- Inside a nested question, "yesterday" is always the asker's, at any depth. What a keeper "said" is
+  what they would have said if asked.
+- A lucky guess never wins, so a game can have no winner.
 - Of those who deduce the exit on the same day, whoever knew first wins. If that ties too, they share.
 - Only a question advances the day. A pass or a timeout just uses up the turn.
 - A question that can't be read costs nothing, but the turn's clock keeps running.
 - Cycles run backward too, so "yesterday" on day 1 is day 0, and any whole number is a day.
 - The others are told when a player chooses, but not what. That player has no more turns.
 - After the last turn, those who haven't chosen get one more turn's time to do so.
-- Leaving or disconnecting gives up the seat for good. A choice that was already made still stands,
-  and later answers aren't counted as that player's evidence.
-- Any member can start a game, and nobody can join a room during one. The first turn moves to the
-  next member with each game.
+- Leaving or disconnecting gives up the seat for the rest of that game. A choice that was already
+  made still stands and scores, and later answers aren't counted as that player's evidence.
+- Any member can start a game, and nobody can join a room during one. Outside a match, the first
+  turn moves to the next member with each game.
+- Players are trusted. One person can take several seats and pool their facts, any member can start
+  before the others arrive, and nothing limits how fast a client sends.
 - Names of players and rooms are 1 to 12 ASCII letters or digits. Case is ignored everywhere.
+  A command's word, such as `help` or `quit`, can be a name.
 - A refusal begins with `! `. A line over 512 bytes is refused, and at the name prompt it ends the
   connection, as does a minute of silence there.
 - A player who falls 64 KB behind in reading is disconnected. So is one who sends part of a line and
   then nothing for a minute.
-- `rooms` lists the first 20 rooms by name that have a free seat, and counts the rest.
+- `rooms` lists the first 20 rooms by name that have a free seat, and counts the rest. It leaves out
+  a room with a game or a match under way.
+
+### Matches
+- Any member may type `match N`, for 1 to 5 rounds, or `match` for 2. The players are the room's
+  members, even just one, and their present order is the match's order.
+- The first game starts at once. Each later one waits, with no clock, for any member's `start`.
+- In each round, every player leads one game, in the match's order. The leader asks first, and the
+  others who are present follow in that order, wrapping round.
+- A deduction scores 1, plus 1 if it wins the game, shared or not, plus 1 for each listener in the
+  dark. Anything else scores 0.
+- The listeners are that game's other players, whether or not they've chosen, and the listener with
+  no fact. One is in the dark who heard every answer given before the choice, and whose evidence
+  then left more than one door open.
+- A game's ending gives its points, in its order of turns, and then the totals. Those go highest
+  first, with ties in the match's order, and mark whoever is away. `score` shows the caller the
+  totals, which count finished games only.
+- A player who leaves keeps their total. Between games, whoever has that name may `join` again, and
+  has the old place. `start` skips the next leads for good while they belong to players who are away.
+- A match ends after its last lead's game, or when `start` skips every lead that's left. The highest
+  total wins, away or not, and a tie shares the match. If every total is 0, nobody wins. The room is
+  then an ordinary one, with its members in the match's order. A room that empties loses its match.
+- During a match, `match` and an outsider's `join` are told that a match is under way. A player who
+  returns during a game is told that a game is. Outside a match, `match` is refused as `start` is.
+- N is written in digits, with no sign, and a bad N is refused before anything else is looked at.
+  Whoever is in a room already is told that, even if the room that they name has a match.
