@@ -3,12 +3,14 @@ import unicode
 import ./games { Record }
 import ./keepers { Arrangement, Keeper }
 import ./narration
-import ./results { Knowledge, Standing }
+import ./results { Judgment, Knowledge, Standing }
 
 pub fn text(record: Record) -> Text {
-  standings = List.filled_by(record.players.size, seat => results.standing(record, seat))
-  eavesdropper = results.eavesdropper(record)
+  "{review(record, results.judge(record))} Type `start` to play again."
+}
 
+fn review(record: Record, judgment: Judgment) -> Text {
+  Judgment { standings, eavesdropper } = judgment
   var lines: List<Text> = [
     "The game is over. {record.secret.exit.title}'s door leads out.",
     "The cycles were: {cycles(record.secret)}.",
@@ -21,7 +23,7 @@ pub fn text(record: Record) -> Text {
   lines.push(timeline(standings, eavesdropper))
   for standing in standings { lines.push(verdict(standing)) }
   lines.push("A listener with no fact {when_known(eavesdropper)}.")
-  lines.push("{winners(standings)} Type `start` to play again.")
+  lines.push(winners(standings))
   lines.join("\n")
 }
 

@@ -22,6 +22,9 @@ pub type Standing {
     @player.choice is not none and @knowledge.knew_after is not none
   }
 
+// The standings are in the order of turns.
+pub data Judgment { standings: List<Standing>, eavesdropper: Knowledge }
+
 // A player's evidence after some number of answers.
 spec fn evidence_of(record: Record, seat: Seat, heard: Int) -> [Clue] {
   [record.players[seat].fact.clue()] + record.answers[..heard]
@@ -105,6 +108,14 @@ pub fn standing(record: Record, seat: Seat) -> Standing {
   heard = player.left_after else record.answers.size
   knowledge = knowledge_from([player.fact.clue()], record.answers[..heard])
   Standing { player, outcome: outcome_of(player, knowledge, record.secret.exit), knowledge }
+}
+
+// Every other connection waits while this runs, so call it once for a game.
+pub fn judge(record: Record) -> Judgment {
+  Judgment {
+    standings: List.filled_by(record.players.size, seat => standing(record, seat)),
+    eavesdropper: eavesdropper(record),
+  }
 }
 
 fn outcome_of(player: Player, knowledge: Knowledge, exit: Keeper) -> Outcome {
