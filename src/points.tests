@@ -1,0 +1,103 @@
+import random
+import ./games { Game }
+import ./grammar
+import ./keepers { Arrangement }
+import ./narration
+
+const secret = Arrangement { cycles: [:tl, :lt, :ttl, :ltt, :tlt], exit: :elm }
+const ann = 0
+const bob = 1
+const cy = 2
+
+// Only ann's fact decodes the first of these.
+const veiled_question = "a a says c says on day 3 e leads out"
+const open_question = "a a says e leads out"
+
+fn new_game() -> Game {
+  var rng = random.new(18159)
+  game = Game.new(secret, ["ann", "bob", "cy"], edit rng)
+  expect List.filled_by(3, seat => narration.fact(game.fact(seat)))
+    == ["On day 3, Cedar lies.", "On day 1, Birch lies.", "On day 2, Dogwood tells the truth."]
+  game
+}
+
+fn Game.ask_in_words(edit self, seat: Size, words: Str) {
+  question = grammar.parse_question(words, @day())
+  _ = @ask(seat, question.keeper, question.inner)
+}
+
+fn Game.points(self) -> List<Size> {
+  scores(results.judge(@reveal() else panic("the game isn't over"))).map(score => score.points)
+}
+
+fn Game.deduce(edit self, seat: Size, question: Str) {
+  @ask_in_words(seat, question)
+  @choose(seat, :elm)
+}
+
+test "a deduction scores for itself, for the win and for each listener in the dark" {
+  var game = new_game()
+  game.deduce(ann, veiled_question)
+  game.deduce(bob, open_question)
+  game.choose(cy, :ash)
+  expect game.points() == [5, 1, 0]
+}
+
+test "a lucky guess scores nothing, and the guesser is still a listener" {
+  var game = new_game()
+  game.choose(cy, :elm)
+  game.deduce(ann, veiled_question)
+  game.deduce(bob, open_question)
+  expect game.points() == [5, 1, 0]
+}
+
+test "a player who left before an answer isn't in the dark" {
+  var game = new_game()
+  game.leave(cy)
+  game.deduce(ann, veiled_question)
+  game.deduce(bob, open_question)
+  expect game.points() == [4, 1, 0]
+}
+
+test "a player who left after the last answer before the choice is in the dark" {
+  var game = new_game()
+  game.ask_in_words(ann, veiled_question)
+  game.leave(cy)
+  game.choose(ann, :elm)
+  game.deduce(bob, open_question)
+  expect game.points() == [5, 1, 0]
+}
+
+test "a choice still scores after its player leaves" {
+  var game = new_game()
+  game.deduce(ann, veiled_question)
+  game.leave(ann)
+  game.deduce(bob, open_question)
+  game.choose(cy, :ash)
+  expect game.points() == [5, 1, 0]
+}
+
+test "listeners are judged as of the choice, and not of when the player knew" {
+  var game = new_game()
+  game.ask_in_words(ann, veiled_question)
+  game.deduce(bob, open_question)
+  game.choose(ann, :elm)
+  game.choose(cy, :ash)
+  expect game.points() == [2, 1, 0]
+}
+
+test "a deduction that doesn't win still scores for the listeners in the dark" {
+  var game = new_game()
+  game.deduce(ann, veiled_question)
+  game.deduce(bob, "a a says b says on day 1 e leads out")
+  game.choose(cy, :elm)
+  expect game.points() == [5, 3, 0]
+}
+
+test "a shared win scores for each winner, and knowing without choosing scores nothing" {
+  var game = new_game()
+  game.deduce(ann, open_question)
+  game.choose(bob, :elm)
+  game.leave(cy)
+  expect game.points() == [2, 2, 0]
+}
