@@ -1,6 +1,7 @@
 // The commands that a player can type.
 import ./grammar
 import ./keepers { Keeper }
+import ./matches { Rounds }
 
 const max_name_size = 12
 pub const name_rule = "A name is 1 to 12 letters or digits."
@@ -13,12 +14,23 @@ pub fn is_name(name: Str) -> Bool {
 
 // A question stays as text until it reaches the game, which knows what day it is.
 pub type Move = ask(question: Text) | pass | choose(door: Keeper)
-pub type Command = help | rules | rooms | join(room: Text) | leave | start | log | play(Move)
+
+pub type Command =
+  | help
+  | rules
+  | rooms
+  | join(room: Text)
+  | leave
+  | start
+  | start_match(Rounds)
+  | log
+  | play(Move)
 
 pub table BadCommand | message: Str {
   unknown            | "That isn't a command. Type `help` for the list."
   bad_room           | "Type `join ROOM`, where ROOM is 1 to 12 letters or digits."
   bad_door           | "Type `choose KEEPER`, where KEEPER is Ash, Birch, Cedar, Dogwood or Elm."
+  bad_rounds         | "Type `match N`, where N is 1 to 5 rounds."
 }
 
 pub BadCommand is Shown {
@@ -36,6 +48,9 @@ pub fn parse(line: Str) -> Command {
     ["join", ..] => fail BadCommand.bad_room
     ["leave"] => :leave
     ["start"] => :start
+    ["match"] => :start_match(matches.default_rounds)
+    ["match", number] if parse_rounds(number) is some(rounds) => :start_match(rounds)
+    ["match", ..] => fail BadCommand.bad_rounds
     ["log"] => :log
     ["ask", ..] => :play(:ask(words[1..].join(" ")))
     ["pass"] => :play(:pass)
@@ -44,6 +59,8 @@ pub fn parse(line: Str) -> Command {
     else => fail BadCommand.unknown
   }
 }
+
+fn parse_rounds(word: Str) -> Rounds? { Rounds.of(try word.parse_digits(10)) }
 
 pub const help = """
   rules          how to play, and how to build a question

@@ -2,11 +2,20 @@
 import unicode
 import ./games { Record }
 import ./keepers { Arrangement, Keeper }
+import ./matches { Match }
 import ./narration
+import ./points
 import ./results { Judgment, Knowledge, Standing }
+import ./scoreboard
 
 pub fn text(record: Record) -> Text {
   "{review(record, results.judge(record))} Type `start` to play again."
+}
+
+// `contest` has this game's points in it already.
+pub fn text_in_match(record: Record, judgment: Judgment, contest: Match, present: [Text]) -> Text {
+  "{review(record, judgment)}\n{scoreboard.game_points(points.scores(judgment))}\n"
+    + scoreboard.summary(contest, present)
 }
 
 fn review(record: Record, judgment: Judgment) -> Text {
@@ -76,6 +85,6 @@ fn winners(standings: [Standing]) -> Text {
   match names {
     [] => "Nobody deduced the exit, so nobody wins."
     [name] => "{name} wins!"
-    [.., last] => "{names[..names.size - 1].join(", ")} and {last} share the win!"
+    else => "{narration.listed(names)} share the win!"
   }
 }

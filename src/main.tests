@@ -3,6 +3,7 @@
 import random
 import tasks
 import server/scenarios { checkpoint, close, send_sigterm, wait, write_bytes }
+import ./keepers { Keeper }
 import ./referee { Action, Heard, Question, Referee }
 
 fn with_server(scenario: fn()) {
@@ -649,5 +650,141 @@ test "whatever players do, each is sent just what the referee expects, on time" 
       model.follow(name, action, heard)
       expect heard == model.take_owed()
     }
+  })
+}
+
+// In the next game, Elm leads out, and the facts are "On day 3, Cedar lies", "On day 1, Birch lies"
+// and "On day 2, Dogwood tells the truth", or for one player, just the first of those.
+fn fix_next_game(player_count: Int) {
+  Random.bytes.answer_next(copy u64(if player_count == 1 { 72 } else { 18159 }).le_bytes()[..])
+  Random.below.answer_next(Int(Keeper.elm))
+  Random.below.answer_next(1 + 8 * 0 + 64 * 4 + 512 * 2 + 4096 * 3)  // TL, LT, TTL, LTT and TLT
+}
+
+const veiled_question = "ask a a says c says on day 3 e leads out"
+const open_question = "ask a a says e leads out"
+
+// ann, bob and cy begin a match of one round, with nothing left for them to read.
+fn start_fixed_match() {
+  gather("attic", ["ann", "bob", "cy"])
+  fix_next_game(3)
+  opening = "A match of 1 round begins: ann, bob, cy.\nRound 1 of 1, led by ann.\n"
+    + "A new game begins. Order of turns: ann, bob, cy.\n"
+    + "Each turn has a limit of 180s. Type `rules` for how to ask.\nOnly you know: "
+  expect send("bob", "match 1").starts_with("{opening}On day 1, Birch lies.\n")
+  expect receive("ann").starts_with("{opening}On day 3, Cedar lies.\n")
+  expect receive("cy").starts_with("{opening}On day 2, Dogwood tells the truth.\n")
+}
+
+// ann scores 5, bob 1 and cy 0.
+fn play_fixed_game() {
+  start_fixed_match()
+  expect send("ann", "{veiled_question}\nchoose elm").contains("Ash says NO.")
+  expect send("bob", "{open_question}\nchoose elm").contains("Ash says YES.")
+  last_lines = "\nann wins!\nPoints: ann 5, bob 1, cy 0.\nTotals: ann 5, bob 1, cy 0.\n"
+    + "Type `start` for the next game.\n"
+  expect send("cy", "choose ash").ends_with(last_lines)
+  for name in ["ann", "bob"] { expect receive(name).ends_with(last_lines) }
+}
+
+test "a match's game ends with points and totals, and the next waits for a start" with scenarios {
+  with_server(() => {
+    play_fixed_game()
+    wait(1h)
+    expect receive("ann") == ""
+    expect send("cy", "start")
+      .starts_with("Round 1 of 1, led by bob.\nA new game begins. Order of turns: bob, cy, ann.\n")
+  })
+}
+
+test "a player who disconnects after choosing still scores, and is marked as away" with scenarios {
+  with_server(() => {
+    start_fixed_match()
+    _ = send("ann", "{veiled_question}\nchoose elm")
+    close("ann")
+    _ = send("bob", "{open_question}\nchoose elm")
+    expect send("cy", "choose ash")
+      .contains("\nPoints: ann 5, bob 1, cy 0.\nTotals: ann 5 (away), bob 1, cy 0.\n")
+  })
+}
+
+// ann and bob ask open questions in turn until one door is left, and then both choose it.
+fn share_a_win(order: [Str]) -> Text {
+  var exit = "Elm"
+  for day, door in keeper_names[..4] {
+    reply = send(order[day % 2], "ask a a says {door} leads out")
+    _ = receive(order[1 - day % 2])
+    if reply.contains("Ash says YES.") {
+      exit = door
+      break
+    }
+  }
+
+  _ = send("bob", "choose {exit}")
+  send("ann", "choose {exit}")
+}
+
+test "a match has two rounds unless it's told otherwise, and a tie shares it" with scenarios {
+  with_server(() => {
+    gather("attic", ["ann", "bob"])
+    for game in 0..4 {
+      order = if game % 2 == 0 { ["ann", "bob"] } else { ["bob", "ann"] }
+      expect send("ann", if game == 0 { "match" } else { "start" })
+        .contains("Round {game / 2 + 1} of 2, led by {order[0]}.\n")
+      total = 2 * (game + 1)
+      last = if game < 3 {
+        "Type `start` for the next game."
+      } else {
+        "ann and bob share the match!"
+      }
+
+      expect share_a_win(order).ends_with(
+        "Points: {order[0]} 2, {order[1]} 2.\nTotals: ann {total}, bob {total}.\n{last}\n"
+      )
+    }
+  })
+}
+
+test "a start that skips every lead that's left ends the match" with scenarios {
+  with_server(() => {
+    gather("attic", ["ann", "bob"])
+    _ = send("ann", "match 1")
+    _ = finish_game(["ann", "bob"])
+    _ = send("bob", "leave")
+    expect send("ann", "start")
+      == "bob has left.\nTotals: ann 0, bob 0 (away).\nNobody wins the match.\n"
+    expect send("ann", "start").starts_with("A new game begins.")
+  })
+}
+
+test "one player can play a match alone" with scenarios {
+  with_server(() => {
+    gather("attic", ["ann"])
+    fix_next_game(1)
+    expect send("ann", "match 1").contains("Only you know: On day 3, Cedar lies.\n")
+    expect send("ann", "{veiled_question}\nchoose elm")
+      .ends_with("\nann wins!\nPoints: ann 3.\nTotals: ann 3.\nann wins the match!\n")
+  })
+}
+
+test "a match needs 1 to 5 rounds, and a room with nothing under way" with scenarios {
+  with_server(() => {
+    sign_in("dee")
+    expect send("dee", "match") == "! You aren't in a room. Type `join ROOM`.\n"
+    _ = start_game("attic", ["ann", "bob"])
+    expect send("ann", "match") == "! A game is under way in that room.\n"
+    _ = finish_game(["ann", "bob"])
+    for rounds in ["0", "6", "two", "1 2", "-1", "+1", "1.0", "18446744073709551617"] {
+      for name in ["ann", "dee"] {
+        expect send(name, "match {rounds}") == "! Type `match N`, where N is 1 to 5 rounds.\n"
+      }
+    }
+
+    // The game before this moved the first turn on.
+    expect send("ann", "Match 5").starts_with("A match of 5 rounds begins: bob, ann.\n")
+    expect send("ann", "match") == "! A match is under way in that room.\n"
+    expect send("ann", "start") == "! A game is under way in that room.\n"
+    _ = finish_game(["ann", "bob"])
+    expect send("ann", "match") == "! A match is under way in that room.\n"
   })
 }

@@ -31,6 +31,13 @@ fn yes_or_no(is_true: Bool) -> Str {
   if is_true { "yes" } else { "no" }
 }
 
+// Lists names as a sentence does: "ann, bob and cy".
+pub fn listed(names: [Text]) -> Text {
+  require names.size >= 2
+
+  "{names[..names.size - 1].join(", ")} and {names[names.size - 1]}"
+}
+
 pub fn fact(known: Fact) -> Text {
   keeper = known.speaker.keeper.title
   what = match known.subject {

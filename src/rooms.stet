@@ -8,16 +8,21 @@ import ./ending
 import ./games { Game, Seat }
 import ./grammar
 import ./keepers { Keeper }
+import ./matches { Match, Rounds }
 import ./narration
+import ./points
+import ./results
+import ./scoreboard
 
 pub data Message { to: Text, text: Text }
 
 // Nobody can join during a game, so each member then has a seat in it. A game is dropped as soon as
-// it's over.
+// it's over, and so is a match.
 pub type Room {
   pub readonly members: List<Text> = [],
   turn_time: Duration,
   game: Game? = none,
+  contest: Match? = none,
   deadline: MonotonicTime? = none,  // when the game's current turn, or its last chance, ends
 }
   // A turn gets its full time, counted from when it began, and nothing that happens during it adds
@@ -52,6 +57,7 @@ pub table Refusal | message: Str {
   already_in_room | "You're already in a room. Type `leave` first."
   room_full       | "That room is full."
   game_under_way  | "A game is under way in that room."
+  match_under_way | "A match is under way in that room."
   no_game         | "No game is under way. Type `start`."
 }
 
@@ -73,13 +79,20 @@ fn seat_of(game: Game, name: Str) -> Seat {
 }
 
 pub fn Room.refusal_to_join(self) -> Refusal? {
+  if @contest is not none { return :match_under_way }
   if @game is not none { return :game_under_way }
   if @members.size >= games.max_players { :room_full } else { none }
 }
 
 pub fn Room.join(edit self, name: Str) -> List<Message> {
-  claim succeeds == ((old self).game is none and (old self).members.size < 5)
-  claim if (old self).game is not none { fails Refusal.game_under_way and self == old self }
+  claim if (old self).contest is none {
+    succeeds == ((old self).game is none and (old self).members.size < 5)
+      and if (old self).game is not none { fails Refusal.game_under_way }
+  } else {
+    fails Refusal.match_under_way
+  }
+
+  claim if fails { self == old self }
 
   if @refusal_to_join() is some(refusal) { fail refusal }
   @members.push(name)
@@ -113,19 +126,42 @@ pub fn Room.start(edit self) -> List<Message> {
   claim succeeds == ((old self).game is none)
 
   claim if (old self).game is not none { fails Refusal.game_under_way and self == old self }
-  claim if succeeds { last Room.begin returned told and result == told }
 
-  // Each game has a secret of its own, drawn as it starts, and seats the members in order.
-  claim if succeeds {
-    last keepers.random_arrangement returned secret
+  // Outside a match, a game always begins, and seats the members in order.
+  claim if succeeds and (old self).contest is none {
+    last Room.begin returned told
+      and result == told
       and @game is some(game)
-      and game.is_played_on(secret)
       and game.names() == (old self).members
   }
 
+  // Each game has a secret of its own, drawn as it starts.
+  claim if succeeds and @game is some(game) {
+    last keepers.random_arrangement returned secret and game.is_played_on(secret)
+  }
+
   if @game is not none { fail Refusal.game_under_way }
+  var contest = @contest.take() else return @begin(draw_game(@members))
+
+  // With no lead left, the match isn't put back, and so it's over.
+  lead = contest.take_lead(@members) else return @tell_all(scoreboard.summary(contest, @members))
+  news = @tell_all(scoreboard.heading(contest, lead))
+  @contest = contest
+  news + @begin(draw_game(lead.order_of_turns(@members)))
+}
+
+pub fn Room.start_match(edit self, rounds: Rounds) -> List<Message> {
+  if @contest is not none { fail Refusal.match_under_way }
+  if @game is not none { fail Refusal.game_under_way }
+  contest = Match(@members, rounds)
+  news = @tell_all(scoreboard.opening(contest))
+  @contest = contest
+  news + @start()
+}
+
+fn draw_game(names: [Text]) -> Game {
   var rng = random.new(Random.bytes(8).load_le64(0))
-  @begin(Game(keepers.random_arrangement(), @members, edit rng))
+  Game(keepers.random_arrangement(), names, edit rng)
 }
 
 // This is apart from the drawing of secrets so that a proof can compare two openings.
@@ -136,9 +172,12 @@ fn Room.begin(edit self, take game: Game) -> List<Message> {
     + @tell_each(game, seat => narration.private_fact(game, seat))
   @game = game
 
-  // Asking first is an advantage, so it goes round.
-  first = @members.remove(0)
-  @members.push(first)
+  // Asking first is an advantage, so it goes round. In a match, the leads see to that.
+  if @contest is none {
+    first = @members.remove(0)
+    @members.push(first)
+  }
+
   news + @carry_on(is_new_turn: true)
 }
 
@@ -270,7 +309,14 @@ fn Room.carry_on(edit self, is_new_turn: Bool) -> List<Message> {
   // Every member is sent the ending of the game that they played.
   claim if (old self).game?.reveal() is some(record) {
     result.size == @members.size and every at, message in result {
-      message.to == @members[at] and message.text == ending.text(record)
+      message.to == @members[at]
+        and message.text
+          == if (old self).contest is some(before) {
+            judgment = results.judge(record)
+            ending.text_in_match(record, judgment, before.plus(points.scores(judgment)), @members)
+          } else {
+            ending.text(record)
+          }
     }
   }
 
@@ -278,7 +324,12 @@ fn Room.carry_on(edit self, is_new_turn: Bool) -> List<Message> {
   if game.reveal() is some(record) {
     @game = none
     @deadline = none
-    return @tell_all(ending.text(record))
+    before = @contest else return @tell_all(ending.text(record))
+    judgment = results.judge(record)
+    after = before.plus(points.scores(judgment))
+    text = ending.text_in_match(record, judgment, after, @members)
+    @contest = if after.leads.is_empty() { none } else { after }
+    return @tell_all(text)
   }
 
   if not is_new_turn { return [] }
