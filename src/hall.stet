@@ -80,7 +80,7 @@ fn Hall.room_of(self, name: Str) -> Text { @guests.at(name).room else fail Refus
 fn Hall.open_rooms(self) -> Text {
   var listed = List<Text>(), open_count = 0
   @rooms.each((room_name, room) => {
-    if room.refusal_to_join() is not none { return }
+    if not room.is_open() { return }
     open_count += 1
     if listed.size == max_rooms_listed and room_name > listed[max_rooms_listed - 1] { return }
     listed.insert(listed.partition_point(other => other < room_name), room_name)

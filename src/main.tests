@@ -788,3 +788,100 @@ test "a match needs 1 to 5 rounds, and a room with nothing under way" with scena
     expect send("ann", "match") == "! A match is under way in that room.\n"
   })
 }
+
+test "a match is closed to outsiders, but a player can return to their old place" with scenarios {
+  with_server(() => {
+    play_fixed_game()
+    sign_in("dee")
+    expect send("dee", "join attic") == "! A match is under way in that room.\n"
+    expect send("dee", "rooms") == "No room has a free seat. Type `join ROOM` to open one.\n"
+    close("bob")
+    sign_in("bob")
+    expect send("bob", "join attic").starts_with("bob is here. In this room: ann, bob, cy.")
+    expect send("bob", "start")
+      .starts_with("Round 1 of 1, led by bob.\nA new game begins. Order of turns: bob, cy, ann.\n")
+    expect send("dee", "join attic") == "! A match is under way in that room.\n"
+    expect finish_game(["ann", "bob", "cy"]).contains("\nTotals: ann 5, bob 1, cy 0.\n")
+  })
+}
+
+test "a player who stays away loses their lead, and then the room is an ordinary one"
+    with scenarios {
+  with_server(() => {
+    play_fixed_game()
+    _ = send("bob", "leave")
+    expect send("ann", "start")
+      .contains("\nRound 1 of 1, led by cy.\nA new game begins. Order of turns: cy, ann.\n")
+    expect send("bob", "join attic") == "! A game is under way in that room.\n"
+    expect finish_game(["cy", "ann"]).ends_with(
+      "\nPoints: cy 0, ann 0.\nTotals: ann 5, bob 1 (away), cy 0.\nann wins the match!\n"
+    )
+
+    sign_in("dee")
+    expect send("dee", "rooms") == "attic: ann, cy\n"
+    expect send("dee", "join attic").starts_with("dee is here.")
+    expect send("dee", "start").starts_with("A new game begins. Order of turns: ann, cy, dee.\n")
+    expect finish_game(["ann", "cy", "dee"]).ends_with(" Type `start` to play again.\n")
+  })
+}
+
+test "a player who is away can win the match" with scenarios {
+  with_server(() => {
+    play_fixed_game()
+    _ = send("ann", "leave")
+    for _ in 0..2 {
+      _ = send("bob", "start")
+      _ = send("bob", "choose ash")
+      _ = send("cy", "choose ash")
+    }
+
+    expect receive("bob").ends_with("\nTotals: ann 5 (away), bob 1, cy 0.\nann wins the match!\n")
+  })
+}
+
+test "a room that empties loses its match" with scenarios {
+  with_server(() => {
+    play_fixed_game()
+    if each(false, true) { _ = send("ann", "start") }
+    for name in ["ann", "bob", "cy"] { _ = send(name, "leave") }
+    _ = send("bob", "join attic")
+    expect send("bob", "start").starts_with("A new game begins.")
+  })
+}
+
+test "a long list of rooms doesn't count one with a match" with scenarios {
+  with_server(() => {
+    for i in 10..32 { gather("room{i}", ["player{i}"]) }
+    _ = send("player31", "match\nchoose ash")
+    expect send("player10", "rooms").ends_with("room29: player29\n...and 1 more.\n")
+  })
+}
+
+test "when everyone asks for a match at once, one begins" with scenarios {
+  with_server(() => {
+    names = ["ann", "bob", "cy"]
+    gather("attic", names)
+    replies = simulate(only: [], () => tasks.map_index(3, i => send(names[i], "match {i + 1}")))
+    heard = List.filled_by(3, i => replies[i] + receive(names[i]))
+    expect heard.all(text => text.count("A match of ") == 1 and text.count("A new game") == 1)
+    expect Set.of(heard.map(text => line_starting(text, "A match of "))).size == 1
+    expect heard.count(text => text.contains("! A match is under way in that room.")) == 2
+  })
+}
+
+test "a return that races a start gets the lead, or else is refused and skipped" with scenarios {
+  with_server(() => {
+    play_fixed_game()
+    _ = send("bob", "leave")
+    lines = [("bob", "join attic"), ("ann", "start"), ("cy", "start")]
+    replies = simulate(only: [], () => tasks.map(lines, ((name, line)) => send(name, line)))
+    heard = replies[1] + receive("ann")
+    expect heard.count("Round 1 of 1") == 1
+    if replies[0].starts_with("bob is here.") {
+      expect heard.contains("led by bob.\nA new game begins. Order of turns: bob, cy, ann.\n")
+    } else {
+      expect replies[0] == "! A game is under way in that room.\n"
+      expect heard.contains("led by cy.\nA new game begins. Order of turns: cy, ann.\n")
+    }
+  })
+}

@@ -78,24 +78,33 @@ fn seat_of(game: Game, name: Str) -> Seat {
   game.names().find(name) else panic("each member has a seat")
 }
 
-pub fn Room.refusal_to_join(self) -> Refusal? {
-  if @contest is not none { return :match_under_way }
+// Whether anybody at all could join.
+pub fn Room.is_open(self) -> Bool { @contest is none and @refusal_to_seat() is none }
+
+fn Room.refusal_to_seat(self) -> Refusal? {
   if @game is not none { return :game_under_way }
   if @members.size >= games.max_players { :room_full } else { none }
 }
 
 pub fn Room.join(edit self, name: Str) -> List<Message> {
-  claim if (old self).contest is none {
+  // A match admits only its own players. Anybody who is admitted needs a free seat, and no game.
+  claim if (old self).contest is some(contest) and not contest.players().has(name) {
+    fails Refusal.match_under_way
+  } else {
     succeeds == ((old self).game is none and (old self).members.size < 5)
       and if (old self).game is not none { fails Refusal.game_under_way }
-  } else {
-    fails Refusal.match_under_way
   }
 
   claim if fails { self == old self }
 
-  if @refusal_to_join() is some(refusal) { fail refusal }
-  @members.push(name)
+  if @contest is some(contest) and not contest.players().has(name) { fail Refusal.match_under_way }
+  if @refusal_to_seat() is some(refusal) { fail refusal }
+  if @contest is some(contest) {
+    @members = contest.players().filter(player => player == name or @members.has(player))
+  } else {
+    @members.push(name)
+  }
+
   @tell_all("{name} is here. In this room: {@members.join(", ")}. Type `start` to begin.")
 }
 
