@@ -24,6 +24,7 @@ pub type Command =
   | start
   | start_match(Rounds)
   | log
+  | score
   | play(Move)
 
 pub table BadCommand | message: Str {
@@ -52,6 +53,7 @@ pub fn parse(line: Str) -> Command {
     ["match", number] if parse_rounds(number) is some(rounds) => :start_match(rounds)
     ["match", ..] => fail BadCommand.bad_rounds
     ["log"] => :log
+    ["score"] => :score
     ["ask", ..] => :play(:ask(words[1..].join(" ")))
     ["pass"] => :play(:pass)
     ["choose", door] if grammar.parse_keeper(door) is some(keeper) => :play(:choose(keeper))

@@ -770,8 +770,12 @@ test "one player can play a match alone" with scenarios {
 test "a match needs 1 to 5 rounds, and a room with nothing under way" with scenarios {
   with_server(() => {
     sign_in("dee")
-    expect send("dee", "match") == "! You aren't in a room. Type `join ROOM`.\n"
+    for line in ["match", "score"] {
+      expect send("dee", line) == "! You aren't in a room. Type `join ROOM`.\n"
+    }
+
     _ = start_game("attic", ["ann", "bob"])
+    expect send("ann", "score") == "! No match is under way.\n"
     expect send("ann", "match") == "! A game is under way in that room.\n"
     _ = finish_game(["ann", "bob"])
     for rounds in ["0", "6", "two", "1 2", "-1", "+1", "1.0", "18446744073709551617"] {
@@ -796,6 +800,7 @@ test "a match is closed to outsiders, but a player can return to their old place
     expect send("dee", "join attic") == "! A match is under way in that room.\n"
     expect send("dee", "rooms") == "No room has a free seat. Type `join ROOM` to open one.\n"
     close("bob")
+    expect send("cy", "score") == "bob has left.\nTotals: ann 5, bob 1 (away), cy 0.\n"
     sign_in("bob")
     expect send("bob", "join attic").starts_with("bob is here. In this room: ann, bob, cy.")
     expect send("bob", "start")
@@ -817,6 +822,7 @@ test "a player who stays away loses their lead, and then the room is an ordinary
       "\nPoints: cy 0, ann 0.\nTotals: ann 5, bob 1 (away), cy 0.\nann wins the match!\n"
     )
 
+    expect send("ann", "score") == "! No match is under way.\n"
     sign_in("dee")
     expect send("dee", "rooms") == "attic: ann, cy\n"
     expect send("dee", "join attic").starts_with("dee is here.")
@@ -883,5 +889,15 @@ test "a return that races a start gets the lead, or else is refused and skipped"
       expect replies[0] == "! A game is under way in that room.\n"
       expect heard.contains("led by cy.\nA new game begins. Order of turns: cy, ann.\n")
     }
+  })
+}
+
+test "score shows just the caller the totals, without the game that's under way" with scenarios {
+  with_server(() => {
+    start_fixed_match()
+    _ = send("ann", "{veiled_question}\nchoose elm")
+    _ = receive("bob")
+    expect send("ann", "score") == "Totals: ann 0, bob 0, cy 0.\n"
+    expect receive("bob") == ""
   })
 }

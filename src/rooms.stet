@@ -59,6 +59,7 @@ pub table Refusal | message: Str {
   game_under_way  | "A game is under way in that room."
   match_under_way | "A match is under way in that room."
   no_game         | "No game is under way. Type `start`."
+  no_match        | "No match is under way."
 }
 
 pub Refusal is Shown {
@@ -195,6 +196,10 @@ pub fn Room.log(self, name: Str) -> Text {
 
   game = @game else fail Refusal.no_game
   narration.log(game, seat_of(game, name))
+}
+
+pub fn Room.score(self) -> Text {
+  scoreboard.totals(@contest else fail Refusal.no_match, @members)
 }
 
 pub fn Room.play(edit self, name: Str, move: Move) -> List<Message> {
