@@ -69,10 +69,12 @@ pub const help = """
   rooms          list the rooms that have a free seat
   join ROOM      enter a room, or open a new one
   start          begin a game with everyone in the room (alone, it's practice)
+  match N        begin a match of 1 to 5 rounds, for points (2 if N is left out)
   ask ...        on your turn: ask ash whether birch says elm leads out
   pass           give up your turn
   choose KEEPER  pick that keeper's door, at any time, once and for all
   log            show your fact and every answer so far
+  score          show the match's totals, from its finished games
   leave          leave the room, and any game in it
   quit           disconnect
   """

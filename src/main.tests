@@ -901,3 +901,19 @@ test "score shows just the caller the totals, without the game that's under way"
     expect receive("bob") == ""
   })
 }
+
+test "help and rules explain matches and points" with scenarios {
+  with_server(() => {
+    sign_in("ann")
+    help = send("ann", "help")
+    expect help.contains("\nmatch N ") and help.contains("\nscore ")
+    rules = send("ann", "rules")
+    expect ["round of a match", "1 point", "in the dark"].all(words => rules.contains(words))
+  })
+}
+
+test "a command's word can be a name" with scenarios {
+  with_server(() => {
+    for name in ["help", "quit", "match", "score"] { sign_in(name) }
+  })
+}

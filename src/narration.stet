@@ -25,6 +25,13 @@ pub const rules = """
   to be sure of it wins. A lucky guess doesn't count.
   Tip: route a question through the keeper and day of your fact, and only you
   can tell what the answer means. But the others will see what you lean on.
+  In each round of a match, every player leads one game, and asks first in it.
+  A deduction scores 1 point, plus 1 if it wins the game, plus 1 for each
+  listener in the dark: one who heard every answer before your choice, and still
+  had more than one door open. The listeners are the game's other players, and
+  one with no fact. Anything else scores 0. The highest total wins the match.
+  If you leave, you keep your total, and can join again between games, but
+  `start` skips your lead if it comes up while you're away.
   """
 
 fn yes_or_no(is_true: Bool) -> Str {
