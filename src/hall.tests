@@ -5,6 +5,8 @@ type Action =
   | join_cellar
   | leave
   | start
+  | start_match
+  | score
   | ask
   | pass
   | choose
@@ -20,6 +22,8 @@ fn line_for(action: Action) -> Str? {
     :join_cellar => "join cellar"
     :leave => "leave"
     :start => "start"
+    :start_match => "match 1"
+    :score => "score"
     :ask => "ask ash whether birch said yesterday elm leads out"
     :pass => "pass"
     :choose => "choose elm"
@@ -70,7 +74,7 @@ test "whatever players do, rooms and guests agree, and nothing is left behind" (
 
 test "no line crashes a game" (line: Text) {
   var hall = busy_hall()
-  for start in ["", "ask ", "ask ash whether elm lies on day ", "choose ", "join "] {
+  for start in ["", "ask ", "ask ash whether elm lies on day ", "choose ", "join ", "match "] {
     hall.type_line("ann", start + line)
   }
 }

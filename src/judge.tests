@@ -101,8 +101,11 @@ fn when_known(cells: [Text]) -> Text {
   if knew_after(cells) is some(day) { "knew after day {day}" } else { "never had enough evidence" }
 }
 
+// The text stops after who won. The points are those that the game would earn in a match.
+pub data Ending { text: Text, points: List<Int> }
+
 // Only the secrets are taken from `shown`, and they have to bear out every fact and answer.
-pub fn ending(players: [Player], answers: [Report], shown: Str) -> Text {
+pub fn ending(players: [Player], answers: [Report], shown: Str) -> Ending {
   secret = read_secret(shown)
   expect worlds.has(secret)
   expect players.all(player => secret.bears_out(player.meaning))
@@ -146,7 +149,21 @@ pub fn ending(players: [Player], answers: [Report], shown: Str) -> Text {
   }
 
   text.add("A listener with no fact {when_known(listener)}.\n")
-  "{text}{outcome(finishes)} Type `start` to play again."
+  points = List.filled_by(players.size, at => {
+    (_, finish) = finishes.first_where(one => one.0 == players[at].name) else return 0
+    day = finish.0
+    var total = 1
+    if finishes.all(other => other.1 >= finish) { total += 1 }
+    if listener[day - 1].count(".") < 4 { total += 1 }
+    for other, player in players {
+      if other == at or (player.left_on is some(left_on) and left_on < day) { continue }
+      if columns[other][day - 1].count(".") < 4 { total += 1 }
+    }
+
+    total
+  })
+
+  Ending { text: text + outcome(finishes), points }
 }
 
 // The tests' names are no wider than a cell.
@@ -163,9 +180,9 @@ fn outcome(finishes: [(Text, (Int, Int))]) -> Text {
   if winners.is_empty() { "{last} wins!" } else { "{winners.join(", ")} and {last} share the win!" }
 }
 
-// The door that the answers have shown to everyone, if they have.
-pub fn evident_exit(answers: [Report]) -> Str? {
-  fitting = worlds.filter(world => answers.all(answer => world.bears_out(answer)))
+// The door that these facts and answers show, if they do.
+pub fn evident_exit(reports: [Report]) -> Str? {
+  fitting = worlds.filter(world => reports.all(report => world.bears_out(report)))
   exit = (try fitting.first()).exit
   if fitting.all(world => world.exit == exit) { keepers[exit] } else { none }
 }

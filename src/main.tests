@@ -579,6 +579,36 @@ fn random_action(model: Referee, edit rng: random.Rng) -> (Text, Action) {
   }
 }
 
+// These players are quick to find the exit and choose it, so that whole matches are played and
+// scored. Some of their questions go through their own facts.
+fn random_match_action(model: Referee, edit rng: random.Rng) -> (Text, Action) {
+  anyone = referee.names[rng.below(referee.names.size)]
+  if rng.chance(0.15) {
+    odd: List<Action> = [:join, :leave, :reconnect, :score, :score, :start, :start_match(5)]
+    return (anyone, odd[rng.below(odd.size)])
+  }
+
+  if model.turn_began() is none {
+    if not model.members.has(anyone) { return (anyone, :join) }
+    if model.has_match() { return (anyone, :start) }
+    return (anyone, if model.members.size < 3 { :score } else { :start_match(rng.between(1, 2)) })
+  }
+
+  asker = model.asker() else return (anyone, :choose(model.exit_known_to(anyone) else "Elm"))
+  for name in [anyone, asker] {
+    if model.exit_known_to(name) is some(door) and rng.chance(0.7) { return (name, :choose(door)) }
+  }
+
+  if rng.chance(0.1) { return (asker, :choose(keeper_names[rng.below(5)])) }
+  var speakers: List<(Text, Int)> = [("Ash", model.day())]
+  if rng.chance(0.5) {
+    speakers.push(model.subject_of_fact(asker) else panic("no fact"))
+  }
+
+  doors = rng.sample(keeper_names, 2).map(door => copy door)
+  (asker, :ask(Question { keeper: "Ash", speakers, doors }))
+}
+
 fn act(name: Str, action: Action, today: Int) -> Text {
   match action {
     :join => send(name, "join attic")
@@ -589,6 +619,8 @@ fn act(name: Str, action: Action, today: Int) -> Text {
       ""
     }
     :start => send(name, "start")
+    :start_match(rounds) => send(name, "match {rounds}")
+    :score => send(name, "score")
     :ask(question) => {
       words = question.words(day => match day - today {
         -1 => "yesterday"
@@ -631,19 +663,23 @@ fn dawdle(edit model: Referee) -> Heard {
   heard
 }
 
-test "whatever players do, each is sent just what the referee expects, on time" (seed: u32)
-    with scenarios {
+fn play_against_referee(
+  seed: u32,
+  steps: Int,
+  dawdling: F64,
+  next_action: fn(Referee, edit random.Rng) -> (Text, Action),
+) {
   with_server(() => {
     var rng = random.new(seed), model = Referee()
     for name in referee.names { sign_in(name) }
-    for _ in 0..80 {
-      if rng.chance(0.2) {
+    for _ in 0..steps {
+      if rng.chance(dawdling) {
         heard = dawdle(edit model)
         expect heard == model.take_owed()
         continue
       }
 
-      (name, action) = random_action(model, edit rng)
+      (name, action) = next_action(model, edit rng)
       reply = act(name, action, model.day())
       var heard = hear_all()
       heard[name] = reply + heard[name]
@@ -651,6 +687,15 @@ test "whatever players do, each is sent just what the referee expects, on time" 
       expect heard == model.take_owed()
     }
   })
+}
+
+test "whatever players do, each is sent just what the referee expects, on time" (seed: u32)
+    with scenarios {
+  play_against_referee(seed, steps: 80, dawdling: 0.2, random_action)
+}
+
+test "in matches too, each is sent just what the referee expects" (seed: u32) with scenarios {
+  play_against_referee(seed, steps: 150, dawdling: 0.05, random_match_action)
 }
 
 // In the next game, Elm leads out, and the facts are "On day 3, Cedar lies", "On day 1, Birch lies"

@@ -9,7 +9,17 @@ pub const names = ["ann", "bob", "cy", "di"]
 // Each speaker is a keeper and a day. With no doors, the last of them is asked about as a liar.
 pub data Question { keeper: Text, speakers: List<(Text, Int)>, doors: List<Text> }
 
-pub type Action = join | leave | reconnect | start | ask(Question) | pass | choose(Text) | log
+pub type Action =
+  | join
+  | leave
+  | reconnect
+  | start
+  | start_match(Int)
+  | score
+  | ask(Question)
+  | pass
+  | choose(Text)
+  | log
 
 // What each player was sent after one action.
 pub type Heard = Map<Text, Text>
@@ -35,6 +45,43 @@ fn Game.prompt(self, name: Str) -> Text {
   if asker.name != name { return "It's day {@day()}, and {asker.name}'s turn." }
   turns = if @turns_left[at] == 1 { "1 turn" } else { "{@turns_left[at]} turns" }
   "It's day {@day()}, and your turn: ask, pass or choose. You have {turns} left."
+}
+
+data Match {
+  players: List<Text>,
+  rounds: Int,
+  leads_gone: Int = 0,
+  points: List<(Text, Int)> = [],  // from every finished game
+}
+
+fn Match.is_over(self) -> Bool { @leads_gone == @rounds * @players.size }
+
+fn Match.total(self, name: Str) -> Int { @points.filter(one => one.0 == name).sum(one => one.1) }
+
+fn Match.highest(self) -> Int {
+  @players.map(name => @total(name)).max() else panic("no players")
+}
+
+fn Match.totals(self, members: [Text]) -> Text {
+  var entries = List<Text>()
+  for total in reverse 0..@highest() + 1 {
+    for name in @players.filter(player => @total(player) == total) {
+      entries.push(if members.has(name) { "{name} {total}" } else { "{name} {total} (away)" })
+    }
+  }
+
+  "Totals: {entries.join(", ")}."
+}
+
+fn Match.outcome(self) -> Text {
+  if @highest() == 0 { return "Nobody wins the match." }
+  var best = @players.filter(name => @total(name) == @highest())
+  last = best.pop() else panic("the highest total is somebody's")
+  if best.is_empty() {
+    "{last} wins the match!"
+  } else {
+    "{best.join(", ")} and {last} share the match!"
+  }
 }
 
 // `on_day` words a day, as a player types it or as the server reads it out.
@@ -71,7 +118,12 @@ fn all_facts() -> Map<Text, Report> {
   facts
 }
 
-pub type Referee { pub readonly members: List<Text> = [], game: Game? = none, owed: Heard = Map() }
+pub type Referee {
+  pub readonly members: List<Text> = [],
+  game: Game? = none,
+  contest: Match? = none,
+  owed: Heard = Map(),
+}
 
 pub fn Referee.new() -> Referee { Referee {} }
 
@@ -83,6 +135,22 @@ pub fn Referee.asker(self) -> Text? {
 }
 
 pub fn Referee.evident_exit(self) -> Str? { judge.evident_exit((try @game).answers) }
+
+// The door that a player's own evidence shows, if it does.
+pub fn Referee.exit_known_to(self, name: Str) -> Str? {
+  game = try @game
+  seat = try game.seats.first_where(seat => seat.name == name)
+  judge.evident_exit(game.answers + [seat.meaning])
+}
+
+// The keeper and day that a player's fact is about.
+pub fn Referee.subject_of_fact(self, name: Str) -> (Text, Int)? {
+  seat = try (try @game).seats.first_where(seat => seat.name == name)
+  (keeper, day) = seat.meaning.speakers[0]
+  (copy keepers[keeper], day)
+}
+
+pub fn Referee.has_match(self) -> Bool { @contest is not none }
 
 pub fn Referee.turn_began(self) -> MonotonicTime? { @game?.turn_began }
 
@@ -102,12 +170,24 @@ fn Referee.refusal(self, name: Str, action: Action) -> Str? {
   if action is :reconnect { return none }
   if action is :join {
     if @members.has(name) { return "You're already in a room. Type `leave` first." }
+    if @contest is some(contest) and not contest.players.has(name) {
+      return "A match is under way in that room."
+    }
+
     return if @game is none { none } else { "A game is under way in that room." }
   }
 
   if not @members.has(name) { return "You aren't in a room. Type `join ROOM`." }
   if action is :leave { return none }
-  if action is :start {
+  if action is :score {
+    return if @contest is none { "No match is under way." } else { none }
+  }
+
+  if action is :start_match(_) and @contest is not none {
+    return "A match is under way in that room."
+  }
+
+  if action is :start | :start_match(_) {
     return if @game is none { none } else { "A game is under way in that room." }
   }
 
@@ -122,6 +202,10 @@ pub fn Referee.follow(edit self, name: Str, action: Action, heard: Heard) {
   match action {
     :join => {
       @members.push(name)
+      if @contest is some(contest) {
+        @members.sort_by(member => contest.players.find(member) else 0)
+      }
+
       @tell_all("{name} is here. In this room: {@members.join(", ")}. Type `start` to begin.")
     }
     :leave => {
@@ -130,6 +214,13 @@ pub fn Referee.follow(edit self, name: Str, action: Action, heard: Heard) {
     }
     :reconnect => if @members.has(name) { @leave(name, heard) }
     :start => @start(heard)
+    :start_match(rounds) => {
+      length = if rounds == 1 { "1 round" } else { "{rounds} rounds" }
+      @tell_all("A match of {length} begins: {@members.join(", ")}.")
+      @contest = Match { players: @members, rounds }
+      @start(heard)
+    }
+    :score => @tell(name, (@contest else panic("no match")).totals(@members))
     :ask(question) => @ask(name, question, heard)
     :pass => {
       @tell_all("{name} passes.")
@@ -156,10 +247,32 @@ pub fn Referee.time_out(edit self, heard: Heard) {
 }
 
 fn Referee.start(edit self, heard: Heard) {
-  @tell_all("A new game begins. Order of turns: {@members.join(", ")}.")
+  var contest = @contest.take() else {
+    @deal(@members, heard)
+    @members = @members[1..] + @members[..1]
+    return
+  }
+
+  count = contest.players.size
+  while not contest.is_over() {
+    lead = contest.leads_gone
+    contest.leads_gone += 1
+    order = List.filled_by(count, step => contest.players[(lead + step) % count])
+    if not @members.has(order[0]) { continue }
+    @tell_all("Round {lead / count + 1} of {contest.rounds}, led by {order[0]}.")
+    @contest = contest
+    return @deal(order.filter(name => @members.has(name)), heard)
+  }
+
+  @tell_all(contest.totals(@members))
+  @tell_all(contest.outcome())
+}
+
+fn Referee.deal(edit self, order: [Text], heard: Heard) {
+  @tell_all("A new game begins. Order of turns: {order.join(", ")}.")
   @tell_all("Each turn has a limit of 180s. Type `rules` for how to ask.")
   facts = all_facts()
-  seats = @members.map(name => {
+  seats = order.map(name => {
     fact = heard[name].cut_text("Only you know: ").1?.cut('\n').0 else ""
     expect facts.has(fact)
     Player { name, fact, meaning: facts[fact] }
@@ -167,7 +280,6 @@ fn Referee.start(edit self, heard: Heard) {
 
   for seat in seats { @tell(seat.name, "Only you know: {seat.fact}") }
   @game = Game { turns_left: List.filled(seats.size, 4), seats, turn_began: Clock.monotonic() }
-  @members = @members[1..] + @members[..1]
   @prompt_all()
 }
 
@@ -196,6 +308,7 @@ fn Referee.choose(edit self, name: Str, door: Str, heard: Heard) {
 
 fn Referee.leave(edit self, name: Str, heard: Heard) {
   @members.retain(member => member != name)
+  if @members.is_empty() { @contest = none }
   @tell_all("{name} has left.")
   edit game = @game else return
   game.seats[game.seat_of(name)].left_on = game.day()
@@ -231,5 +344,14 @@ fn Referee.prompt_all(edit self) {
 fn Referee.end(edit self, heard: Heard) {
   game = @game.take() else panic("no game")
   witness = @members.first() else return
-  @tell_all(judge.ending(game.seats, game.answers, heard[witness]))
+  ending = judge.ending(game.seats, game.answers, heard[witness])
+  var contest = @contest.take() else return @tell_all("{ending.text} Type `start` to play again.")
+  points = List.filled_by(game.seats.size, at => (game.seats[at].name, ending.points[at]))
+  contest.points.extend(points)
+  @tell_all(ending.text)
+  @tell_all("Points: {points.map(((name, earned)) => "{name} {earned}").join(", ")}.")
+  @tell_all(contest.totals(@members))
+  if contest.is_over() { return @tell_all(contest.outcome()) }
+  @tell_all("Type `start` for the next game.")
+  @contest = contest
 }
