@@ -63,6 +63,13 @@ pub fn Client.read_past(edit self, wanted: Str) -> Text {
 
 // Fills a room, and plays the largest possible game up to the last chance to choose.
 pub fn play_every_turn(room: Int, last_question: Str = idle_question) -> List<Client> {
+  var players = fill_room(room)
+  players[0].send("start")
+  ask_every_question(edit players, last_question)
+  players
+}
+
+pub fn fill_room(room: Int) -> List<Client> {
   var players = List<Client>()
   for seat in 0..player_count {
     var player = sign_in("r{room}p{seat}")
@@ -71,13 +78,15 @@ pub fn play_every_turn(room: Int, last_question: Str = idle_question) -> List<Cl
     players.push(player)
   }
 
-  players[0].send("start")
+  players
+}
+
+pub fn ask_every_question(edit players: List<Client>, last_question: Str, leader: Int = 0) {
   for turn in 0..turn_count {
-    edit asker = players[turn % player_count]
+    edit asker = players[(leader + turn) % player_count]
     _ = asker.read_past("It's day {turn + 1}, and your turn")
     asker.send(if turn == turn_count - 1 { last_question } else { idle_question })
   }
 
   for edit player in players { _ = player.read_past("last chance to choose") }
-  players
 }
