@@ -29,8 +29,10 @@ fn hoard(number: Int, backlog: Backlog, edit visitor: Client) -> net.Conn? {
   _ = tasks.sleep(5ms)
   if backlog == :replies { return socket }
 
-  for _ in 0..15 {
-    visitor.send("{"join room{number}\nleave\n".repeat(100)}help")
+  // Each burst nearly fills an outbox. With small ones, the system's buffer may take all that the
+  // hoarder is sent before being disconnected for falling behind, and then their place is free.
+  for _ in 0..3 {
+    visitor.send("{"join room{number}\nleave\n".repeat(500)}help")
     _ = visitor.read_past("disconnect\n")
   }
 
