@@ -1,11 +1,14 @@
 // What a finished game is worth to each player in a match.
+import ./evidence { settles_exit }
+import ./games { Record, Seat }
 import ./results { Judgment, Knowledge, Standing }
 
 pub data Score { name: Text, points: Size }
 
 // Whether somebody heard this many answers, and still couldn't tell which door leads out.
 fn is_in_the_dark(listener: Knowledge, heard: Size) -> Bool {
-  listener.open_doors.get(heard) is some(doors) and doors.size > 1
+  has_heard = heard < listener.open_doors.size
+  has_heard and not (listener.knew_after is some(needed) and needed <= heard)
 }
 
 fn earned(contender: Standing, judgment: Judgment) -> Size {
@@ -20,5 +23,64 @@ fn earned(contender: Standing, judgment: Judgment) -> Size {
 
 // Returns each player's points, in the order of turns.
 pub fn scores(judgment: Judgment) -> List<Score> {
+  claim result.size == judgment.standings.size
+  claim every seat, one in judgment.standings { result[seat].name == one.player.name }
+
+  // A deduction always scores, and nothing else does.
+  claim every seat, one in judgment.standings {
+    (result[seat].points > 0) == (one.outcome == :deduced)
+  }
+
+  // A game's winners score more in it than anybody else.
+  claim every seat in 0..result.size, other in 0..result.size {
+    if results.has_won(judgment.standings[seat], judgment.standings)
+        and not results.has_won(judgment.standings[other], judgment.standings) {
+      result[seat].points > result[other].points
+    }
+  }
+
   judgment.standings.map(one => Score { name: one.player.name, points: earned(one, judgment) })
+}
+
+// A player who heard this many answers, and whose evidence then left more than one door open.
+spec fn was_in_the_dark(record: Record, seat: Int, heard: Int) -> Bool {
+  0 <= seat < record.players.size
+    and 0 <= heard <= results.heard_in_all(record, seat)
+    and not settles_exit(results.evidence_of(record, seat, heard))
+}
+
+// A player's points, from what happened in the game and not from what the code made of it.
+spec fn due(record: Record, seat: Seat, has_won: Bool) -> Int {
+  choice = record.players[seat].choice else return 0
+  knew = settles_exit(results.evidence_of(record, seat, choice.heard))
+  if not knew or choice.door != record.secret.exit { return 0 }
+  rivals = range_list(0, record.players.size)
+    .count(other => other != seat and was_in_the_dark(record, other, choice.heard))
+  1 + Int(has_won) + rivals + Int(not settles_exit(record.answers[..choice.heard]))
+}
+
+pub proof fn everyone_gets_their_due(record: Record, seat: Seat) {
+  require seat < record.players.size
+  claim if results.judge(record) returns judgment and scores(judgment) returns scored {
+    has_won = results.has_won(judgment.standings[seat], judgment.standings)
+    scored[seat].name == record.players[seat].name
+      and scored[seat].points == due(record, seat, has_won)
+  }
+
+  if results.judge(record) returns judgment
+      and record.players[seat].choice is some(choice)
+      and judgment.standings[seat].outcome == :deduced {
+    heard = choice.heard
+    seats = range_list(0, record.players.size)
+    prove is_in_the_dark(judgment.eavesdropper, heard) == not settles_exit(record.answers[..heard])
+    prove every other in 0..record.players.size {
+      is_in_the_dark(judgment.standings[other].knowledge, heard)
+        == (other != seat and was_in_the_dark(record, other, heard))
+    }
+
+    prove judgment.standings.map(one => is_in_the_dark(one.knowledge, heard))
+      == seats.map(other => other != seat and was_in_the_dark(record, other, heard))
+    prove judgment.standings.count(one => is_in_the_dark(one.knowledge, heard))
+      == seats.count(other => other != seat and was_in_the_dark(record, other, heard))
+  }
 }

@@ -17,20 +17,22 @@ pub type Standing {
   pub readonly knowledge: Knowledge,
   pub readonly outcome: Outcome,
 }
-  // A player who deduced the exit both chose and knew.
+  // A player who deduced the exit chose, and knew by then.
   claim if @outcome == :deduced {
-    @player.choice is not none and @knowledge.knew_after is not none
+    @player.choice is some(choice)
+      and @knowledge.knew_after is some(needed)
+      and needed <= choice.heard
   }
 
 // The standings are in the order of turns.
 pub data Judgment { standings: List<Standing>, eavesdropper: Knowledge }
 
 // A player's evidence after some number of answers.
-spec fn evidence_of(record: Record, seat: Seat, heard: Int) -> [Clue] {
+pub spec fn evidence_of(record: Record, seat: Seat, heard: Int) -> [Clue] {
   [record.players[seat].fact.clue()] + record.answers[..heard]
 }
 
-spec fn heard_in_all(record: Record, seat: Seat) -> Int {
+pub spec fn heard_in_all(record: Record, seat: Seat) -> Int {
   record.players[seat].left_after else record.answers.size
 }
 
@@ -112,6 +114,10 @@ pub fn standing(record: Record, seat: Seat) -> Standing {
 
 // Every other connection waits while this runs, so call it once for a game.
 pub fn judge(record: Record) -> Judgment {
+  claim result.standings.size == record.players.size
+  claim every seat in 0..record.players.size { result.standings[seat] == standing(record, seat) }
+  claim result.eavesdropper == eavesdropper(record)
+
   Judgment {
     standings: List.filled_by(record.players.size, seat => standing(record, seat)),
     eavesdropper: eavesdropper(record),
