@@ -8,9 +8,10 @@ part of rooms
 
 type Reply = told(List<Message>) | refused(Text)
 
+// A match's totals may differ once the game is over, but not until then.
 spec fn look_alike(one: Room, two: Room, viewer: Str) -> Bool {
   one.members == two.members and one.turn_time == two.turn_time and match (one.game, two.game) {
-    (some(first), some(second)) => first.looks_like(second, viewer)
+    (some(first), some(second)) => first.looks_like(second, viewer) and one.contest == two.contest
     (none, none) => true
     else => false
   }
@@ -41,7 +42,7 @@ pub fn opening_tells_nothing(
   first_game: Game,
   second_game: Game,
 ) -> ProofOnly<Bool> fails nothing {
-  proved require look_alike(one, two, viewer), one.game is none
+  proved require look_alike(one, two, viewer), one.game is none, one.contest == two.contest
   proved require first_game.looks_like(second_game, viewer), not first_game.is_over()
   claim result
 
@@ -70,6 +71,8 @@ pub fn leaving_tells_nothing(
   proved require look_alike(one, two, viewer)
   claim result
 
+  // Both games wait for the same players, so they end together.
+  proof if one.game is some(a) and two.game is some(b) { same_in_public(a, b, viewer) }
   first = one.leave(name)
   second = two.leave(name)
   prove (one.game is none) == (two.game is none)
@@ -147,6 +150,25 @@ pub fn choosing_tells_nothing(
     these.size == those.size and every at in 0..these.size { these[at].to == those[at].to }
   }
 
+  // Each member is told of the choice, and then perhaps prompted.
+  spec count = one.members.size
+  prove if one.game is not none and first is :told(these) and second is :told(those) {
+    every at in 0..count { these[at].to != viewer or these[at].text == those[at].text }
+  }
+
+  prove if one.game is some(a) and two.game is some(b) {
+    every seat in 0..a.names().size { narration.prompt(a, seat) == narration.prompt(b, seat) }
+  }
+
+  prove if one.game is not none and first is :told(these) and second is :told(those) {
+    every at in count..these.size { these[at].text == those[at].text }
+  }
+
+  prove if first is :refused(this) and second is :refused(that) { this == that }
+  prove if first is :told(these) and second is :told(those) {
+    tell_alike(one, these, two, those, viewer)
+  }
+
   proof_only(reply_alike(one, first, two, second, viewer))
 }
 
@@ -182,6 +204,12 @@ pub proof fn log_tells_nothing(one: Room, two: Room, viewer: Str) {
   if one.game is some(first) and two.game is some(second) {
     if first.names().find(viewer) is some(seat) { logs_alike(first, second, seat) }
   }
+}
+
+pub proof fn score_tells_nothing(one: Room, two: Room, viewer: Str) {
+  require look_alike(one, two, viewer), one.game is not none
+  claim (one.contest is none) == (two.contest is none)
+  claim if one.score() returns first and two.score() returns second { first == second }
 }
 
 proof fn logs_alike(one: Game, two: Game, seat: Seat) {

@@ -45,6 +45,21 @@ pub type Room {
   claim every method {
     if (old self).game is some(before) and @game is some(after) { after.continues(before) }
   }
+  // During a match, the members are some of its players, in its order.
+  claim if @contest is some(contest) {
+    @members == contest.players().filter(player => @members.has(player))
+  }
+  // Between one start and the next, a match changes only as a game ends. It then gets that game's
+  // points, once, or it's over if no lead is left.
+  claim every method except [start, start_match] {
+    if (old self).game is not none and @game is none and (old self).contest is some(before) {
+      last results.judge returned judgment
+        and @contest
+          == if before.leads.is_empty() { none } else { before.plus(points.scores(judgment)) }
+    } else {
+      @contest == (old self).contest
+    }
+  }
 
 // The last chance to choose counts as one more turn.
 spec fn is_same_turn(before: Game, after: Game) -> Bool {
@@ -97,6 +112,11 @@ pub fn Room.join(edit self, name: Str) -> List<Message> {
   }
 
   claim if fails { self == old self }
+  claim if succeeds {
+    every other: Text {
+      @members.has(other) == (other == name or (old self).members.has(other))
+    }
+  }
 
   if @contest is some(contest) and not contest.players().has(name) { fail Refusal.match_under_way }
   if @refusal_to_seat() is some(refusal) { fail refusal }
@@ -110,6 +130,8 @@ pub fn Room.join(edit self, name: Str) -> List<Message> {
 }
 
 pub fn Room.leave(edit self, name: Str) -> List<Message> {
+  claim @members == (old self).members.filter(member => member != name)
+
   // Just that player's turns are gone, and the game ends only if nobody else is still playing.
   claim if (old self).game is some(before) and before.names().find(name) is some(seat) {
     (@game is none) == before.waits_only_for(seat)
@@ -124,12 +146,28 @@ pub fn Room.leave(edit self, name: Str) -> List<Message> {
   }
 
   @members.retain(member => member != name)
+  proof if @contest is some(contest) {
+    stays_in_order(contest.players(), (old self).members, @members, name)
+  }
+
   news = @tell_all("{name} has left.")
   edit game = @game else return news
   seat = seat_of(game, name)
   ends_turn = game.asker() == seat
   game.leave(seat)
   news + @carry_on(ends_turn)
+}
+
+// Those who stay are in the same order as before.
+proof fn stays_in_order(players: [Text], before: [Text], after: [Text], leaver: Str) {
+  require after == before.filter(member => member != leaver)
+  claim players.filter(player => before.has(player)).filter(member => member != leaver)
+    == players.filter(player => after.has(player))
+
+  if players.last() is some(last) {
+    prove after.has(last) == (before.has(last) and last != leaver)
+    stays_in_order(players[..players.size - 1], before, after, leaver)
+  }
 }
 
 pub fn Room.start(edit self) -> List<Message> {
@@ -143,6 +181,29 @@ pub fn Room.start(edit self) -> List<Message> {
       and result == told
       and @game is some(game)
       and game.names() == (old self).members
+      and @contest is none
+  }
+
+  // In a match, the next lead whose player is here begins a game, and that player asks first. If
+  // there's no such lead, the match is over.
+  claim if succeeds and (old self).contest is some(before) {
+    @members == (old self).members
+      and if @contest is some(after) {
+        last Match.take_lead returned some(lead)
+          and after.took_lead(before, @members, lead)
+          and @game is some(game)
+          and game.names() == lead.order_of_turns(@members)
+          and game.asker() == 0
+      } else {
+        @game is none and every lead in before.leads { not @members.has(lead.leader) }
+      }
+  }
+
+  // It adds just a heading to the usual opening.
+  claim if succeeds and @contest is some(contest) {
+    last Match.take_lead returned some(lead)
+      and last Room.begin returned told
+      and result == @tell_all(scoreboard.heading(contest, lead)) + told
   }
 
   // Each game has a secret of its own, drawn as it starts.
@@ -161,12 +222,45 @@ pub fn Room.start(edit self) -> List<Message> {
 }
 
 pub fn Room.start_match(edit self, rounds: Rounds) -> List<Message> {
+  require not @members.is_empty()
+  claim succeeds == ((old self).contest is none and (old self).game is none)
+  claim if (old self).contest is not none {
+    fails Refusal.match_under_way
+  } else if (old self).game is not none {
+    fails Refusal.game_under_way
+  }
+
+  claim if fails { self == old self }
+
+  // The players are the members, in their present order, and the first game begins at once.
+  claim if succeeds {
+    fresh = Match((old self).members, rounds)
+    @contest is some(contest)
+      and contest.took_lead(fresh, @members, fresh.leads.first())
+      and @game is some(game)
+      and game.names() == (old self).members
+  }
+
+  // It adds just an announcement to what `start` tells.
+  claim if succeeds and @contest is some(contest) {
+    last Room.start returned told and result == @tell_all(scoreboard.opening(contest)) + told
+  }
+
   if @contest is not none { fail Refusal.match_under_way }
   if @game is not none { fail Refusal.game_under_way }
   contest = Match(@members, rounds)
+  spec fresh = contest
+
+  // The first lead is the first member's, so `start` won't skip it.
+  prove contest.leads.first() is some(lead) and lead.leader == @members[0]
   news = @tell_all(scoreboard.opening(contest))
   @contest = contest
-  news + @start()
+  told = @start()
+  prove @contest is some(after) and after.leads.size == fresh.leads.size - 1
+  prove @contest is some(after) and after.took_lead(fresh, @members, fresh.leads.first())
+  prove @game is some(game) and game.names() == fresh.leads[0].order_of_turns(@members)
+  prove @members.find(@members[0]) == 0
+  news + told
 }
 
 fn draw_game(names: [Text]) -> Game {
@@ -176,7 +270,7 @@ fn draw_game(names: [Text]) -> Game {
 
 // This is apart from the drawing of secrets so that a proof can compare two openings.
 fn Room.begin(edit self, take game: Game) -> List<Message> {
-  proved require @game is none
+  proved require @game is none, not game.is_over()
 
   news = @tell_all(narration.opening(game, @turn_time))
     + @tell_each(game, seat => narration.private_fact(game, seat))
@@ -199,6 +293,12 @@ pub fn Room.log(self, name: Str) -> Text {
 }
 
 pub fn Room.score(self) -> Text {
+  claim if @contest is some(contest) {
+    succeeds and result == scoreboard.totals(contest, @members)
+  } else {
+    fails Refusal.no_match
+  }
+
   scoreboard.totals(@contest else fail Refusal.no_match, @members)
 }
 
@@ -332,6 +432,11 @@ fn Room.carry_on(edit self, is_new_turn: Bool) -> List<Message> {
             ending.text(record)
           }
     }
+  }
+
+  // It's that game whose points count.
+  claim if (old self).game?.reveal() is some(record) and (old self).contest is not none {
+    last results.judge returned judgment and judgment == results.judge(record)
   }
 
   game = @game else panic("a game is under way")
