@@ -67,6 +67,7 @@ pub proof fn everyone_gets_their_due(record: Record, seat: Seat) {
       and scored[seat].points == due(record, seat, has_won)
   }
 
+  // The code and the rule agree on each listener, and so on how many are in the dark.
   if results.judge(record) returns judgment
       and record.players[seat].choice is some(choice)
       and judgment.standings[seat].outcome == :deduced {
@@ -78,8 +79,6 @@ pub proof fn everyone_gets_their_due(record: Record, seat: Seat) {
         == (other != seat and was_in_the_dark(record, other, heard))
     }
 
-    prove judgment.standings.map(one => is_in_the_dark(one.knowledge, heard))
-      == seats.map(other => other != seat and was_in_the_dark(record, other, heard))
     prove judgment.standings.count(one => is_in_the_dark(one.knowledge, heard))
       == seats.count(other => other != seat and was_in_the_dark(record, other, heard))
   }

@@ -165,7 +165,6 @@ proof fn stays_in_order(players: [Text], before: [Text], after: [Text], leaver: 
     == players.filter(player => after.has(player))
 
   if players.last() is some(last) {
-    prove after.has(last) == (before.has(last) and last != leaver)
     stays_in_order(players[..players.size - 1], before, after, leaver)
   }
 }
@@ -256,6 +255,8 @@ pub fn Room.start_match(edit self, rounds: Rounds) -> List<Message> {
   news = @tell_all(scoreboard.opening(contest))
   @contest = contest
   told = @start()
+
+  // So it takes just that lead, whose order of turns is the members' own.
   prove @contest is some(after) and after.leads.size == fresh.leads.size - 1
   prove @contest is some(after) and after.took_lead(fresh, @members, fresh.leads.first())
   prove @game is some(game) and game.names() == fresh.leads[0].order_of_turns(@members)
