@@ -6,10 +6,11 @@ A deduction contest for up to five players, served over TCP to any line-by-line 
     tmp/main --listen 127.0.0.1:9000      # add --turn-time 5m for slower games; the default is 3m
     nc 127.0.0.1 9000                     # each player, in their own terminal
 
-Type a name, then `join attic`, and `start` once everyone is there. Alone, it's practice. `rules` and
-`help` explain the rest. Nothing is saved, and there are no passwords or encryption. The server admits
-2,048 players for each GB of its memory limit (`STET_MEMORY`, or else the machine's), if it has the
-file descriptors, and tells the rest that it's full.
+Type a name, then `join attic`, and `start` once everyone is there. Alone, it's practice. `match` plays
+several games for points, and `rules` and `help` explain the rest. Nothing is saved, and there are no
+passwords or encryption. The server admits 2,048 players for each GB of its memory limit
+(`STET_MEMORY`, or else the machine's), if it has the file descriptors, and tells the rest that it's
+full.
 
 ## The game
 Ash, Birch, Cedar, Dogwood and Elm each keep a door, and one door leads out. Each keeper lies (L) or
@@ -43,6 +44,20 @@ time has run out, the server shows the secrets and when each player knew:
     after day 2   .BC..  .BC.E  ABCDE
     after day 3   ..C..  ..C..  ..C..
 
+## Matches
+`match N` begins a match of 1 to 5 rounds, or `match` one of 2. In each round, every player leads one
+game, and asks first in it. The first game begins at once, and each later one at anybody's `start`.
+
+A deduction scores 1, plus 1 if it wins the game, plus 1 for each listener in the dark: one who heard
+every answer before the choice, and still had more than one door open. The listeners are the game's
+other players and the one with no fact. Anything else scores 0, and the highest total wins the match.
+
+    Points: bob 1, cy 0, ann 4.
+    Totals: ann 9, bob 2, cy 0 (away).
+
+`score` shows the totals. A player who leaves keeps theirs, and can `join` again between games under
+the same name, but `start` skips their lead if it comes up while they're away.
+
 ## What's proved
 - **Answers.** Each follows the keepers' cycles through every level of nesting. A game is played on
   the arrangement that was drawn as it started, and that never changes.
@@ -53,7 +68,7 @@ time has run out, the server shows the secrets and when each player knew:
   still lead out, and always include the real one.
 - **Privacy.** Until a game ends, nothing that a room tells a player depends on a rival's fact, on
   which door a rival chose, or on the arrangement, beyond the player's own fact and each yes or no.
-  That covers the opening, moves and their refusals, leaving, timeouts and `log`.
+  That covers the opening, moves and their refusals, leaving, timeouts, `log` and `score`.
 - **Turns.** They go round the table four times. Only the player whose turn it is can ask or pass. A
   question uses one turn and one day, and the room addresses it, with its answer, to every member. A
   pass or a timeout uses just the turn. Choosing or leaving removes that player's turns, and no others.
@@ -65,6 +80,16 @@ time has run out, the server shows the secrets and when each player knew:
   the ones who knew first. So a guess never wins, and if anybody deduced the exit, somebody does.
 - **The clock.** Each new turn sets a deadline one turn's time ahead, and nothing moves it during that
   turn. No move adds a turn, and each timeout uses one up or ends the game.
+- **Points.** Each player gets exactly the points that the rule above gives for what they and the
+  listeners heard. A game's winners score more in it than anybody else, and only a deduction scores.
+- **Totals.** They start at 0, and change only as a game ends, by each player's points in it. The
+  champions are exactly those with the highest total, unless that's 0.
+- **Leads.** A match has one lead for each player in each round, in its order. `start` takes the next
+  whose player is present, who asks first, with the other members following round. So if nobody
+  leaves, everyone asks first equally often. A room drops its match exactly when the last lead's game
+  ends, or `start` finds no lead to take.
+- **A match's players.** They're the members that the room had, in that order, and its members keep
+  to that order until it's over. Nobody else can join, and nobody can join during a game.
 
 The proofs stop at the messages that a room returns, and are about calls that don't panic. They say
 nothing of how long a reply takes. The privacy proofs go method by method, in src/privacy.stet, so a
@@ -73,7 +98,10 @@ new command needs one of its own.
 These are **only tested**:
 - Reading a typed command, and passing the question in it to the game.
 - The wording of facts, answers, the log and the ending, including whom the log names as each asker.
-- Delivering each message to the right connection, the list of rooms, and who is in which room.
+- The wording of a match's lines, including the order of the totals and who is marked as away, and
+  what's sent when `start` ends a match.
+- Delivering each message to the right connection, the list of rooms, and who is in which room. That
+  includes that no two players have one name, and that a room that empties loses its match.
 - The timer that notices a deadline, and the limits on lines, silence and slow readers.
 - That others are still served when hundreds of games end at once, when clients fill the server and
   don't read, and when there are 20,000 rooms.
@@ -89,13 +117,15 @@ each member of a room has a seat in its game, and that a player has at most 64 c
 | evidence, sieve | what follows from clues, and the fast way to try an arrangement against them |
 | facts | the starting facts |
 | games, results | turns and choices, and the judging of a finished game |
+| points, matches | what a game is worth, and a match's leads and totals |
 | commands, grammar | what players type |
-| narration, ending | what players read |
+| narration, ending, scoreboard | what players read |
 | rooms, hall | who hears what, and the state that connections share |
 | privacy | the proofs that a room gives nothing away |
 | talk, timer, main | one connection, the turn clock, and the options |
 
 src/main.tests plays against the whole server on a simulated network, and the scripts in test/ try
-the largest games and crowds on the built one. Random games are checked line by line against a plain
-model that shares no code with the server: src/referee.tests predicts what each player is sent
-without knowing the secrets, and src/judge.tests works out the ending by brute force.
+the largest games, matches and crowds on the built one. Random games and matches are checked line by
+line against a plain model that shares no code with the server: src/referee.tests predicts what each
+player is sent without knowing the secrets, and src/judge.tests works out the ending and the points
+by brute force.
