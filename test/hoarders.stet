@@ -29,11 +29,14 @@ fn hoard(number: Int, backlog: Backlog, edit visitor: Client) -> net.Conn? {
   _ = tasks.sleep(5ms)
   if backlog == :replies { return socket }
 
-  // Each burst nearly fills an outbox. With small ones, the system's buffer may take all that the
-  // hoarder is sent before being disconnected for falling behind, and then their place is free.
-  for _ in 0..3 {
+  // Each burst nearly fills an outbox.
+  for burst in 0..3 {
     visitor.send("{"join room{number}\nleave\n".repeat(500)}help")
     _ = visitor.read_past("disconnect\n")
+
+    // The system's buffer grows at the first delayed ACK, after some 40 ms. If the outbox overflows
+    // before that, the buffer may take all of it, and then the server is rid of this hoarder.
+    if burst == 0 { _ = tasks.sleep(80ms) }
   }
 
   socket
