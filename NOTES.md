@@ -1,7 +1,10 @@
 # Notes
 
 ## Open questions about the spec
-None. The owner has settled the five that were here, and their answers are among the rules below.
+- Should `finish` work partway through a round that nobody has left? Its ticket lets any member finish
+  between any two games, but doesn't mention rule 11, which that would break: ann could lead the first
+  game, and finish as champion before bob had led one. So rule 11 is kept, and just that `finish` is
+  refused. To allow it, rule 11 needs an exception for `finish`.
 
 ## Rules that must always hold
 1. Every answer follows the keepers' fixed cycles, through each level of nesting.
@@ -17,6 +20,8 @@ None. The owner has settled the five that were here, and their answers are among
    total is exactly the sum of my points.
 10. Scores give away nothing about a game that isn't over.
 11. If nobody leaves a match, everyone asks first equally often.
+12. Finishing a match changes nobody's total.
+13. A `finish` that's refused changes nothing.
 
 ## Other rules that a player would notice
 - Evidence is the public rules, a player's own fact and the answers that they heard. What one might
@@ -61,9 +66,16 @@ None. The owner has settled the five that were here, and their answers are among
   totals, which count finished games only.
 - A player who leaves keeps their total. Between games, whoever has that name may `join` again, and
   has the old place. `start` skips the next leads for good while they belong to players who are away.
-- A match ends after its last lead's game, or when `start` skips every lead that's left. The highest
-  total wins, away or not, and a tie shares the match. If every total is 0, nobody wins. The room is
-  then an ordinary one, with its members in the match's order. A room that empties loses its match.
+- A match ends after its last lead's game, when `start` skips every lead that's left, or at `finish`.
+  The highest total wins, away or not, and a tie shares the match. If every total is 0, nobody wins.
+  The room is then an ordinary one, with its members in the match's order. A room that empties loses
+  its match.
+- Between a match's games, any member may type `finish`, with nothing after it, to drop the games
+  that haven't begun. Everyone in the room reads who did, the totals and who won.
+- Partway through a round, `finish` is refused unless somebody has left the match (rule 11). Any
+  leaving or disconnecting since the match began counts, even if that player has come back.
+- With no match, `finish` is told that, even during a game. During a match's game, it's told that a
+  game is under way.
 - During a match, `match` and an outsider's `join` are told that a match is under way. A player who
   returns during a game is told that a game is. Outside a match, `match` is refused as `start` is.
 - N is written in digits, with no sign, and a bad N is refused before anything else is looked at.
