@@ -9,8 +9,9 @@ pub data Lead { round: Int, leader: Text }
 
 pub type Match {
   pub readonly rounds: Rounds,
-  pub readonly totals: List<Score>,  // in the match's order
-  pub readonly leads: List<Lead>,    // those whose games have yet to begin
+  pub readonly totals: List<Score>,            // in the match's order
+  pub readonly leads: List<Lead>,              // those whose games have yet to begin
+  pub readonly has_lost_player: Bool = false,  // whether anybody has left it, even if they're back
 }
 
 pub fn Match.new(players: [Text], rounds: Rounds) -> Match {
@@ -107,6 +108,18 @@ pub fn Match.plus(self, scores: [Score]) -> Match {
 
   Match { ..self, totals }
 }
+
+// Returns the match as it is once somebody has left it.
+pub fn Match.after_leaving(self) -> Match { Match { ..self, has_lost_player: true } }
+
+// If nobody leaves, everyone has to lead equally often, so the match can only stop between rounds.
+pub fn Match.can_be_cut_short(self) -> Bool {
+  leads_left = @players().map(player => @leads.count(lead => lead.leader == player))
+  @has_lost_player or leads_left.all(count => count == leads_left[0])
+}
+
+// Returns the match without the games that haven't begun.
+pub fn Match.cut_short(self) -> Match { Match { ..self, leads: [] } }
 
 // Returns the totals, highest first, with ties in the match's order.
 pub fn Match.ranking(self) -> List<Score> { @totals.sorted_by(total => -total.points) }

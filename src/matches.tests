@@ -49,3 +49,19 @@ test "ties go in the match's order and share the match, unless nobody has scored
   expect names(contest.ranking()) == ["bob", "ann", "cy"]
   expect names(contest.champions()) == ["bob", "ann"]
 }
+
+test "a match can be cut short between rounds, or at any point once somebody has left" {
+  players = List.filled_by(each(1..=5), place => "p{place}")
+  var contest = Match(players, each(1..=5)), led = 0
+  while contest.take_lead(players) is not none {
+    led += 1
+    expect contest.can_be_cut_short() == (led % players.size == 0)
+    expect contest.after_leaving().can_be_cut_short()
+  }
+}
+
+test "a match that's cut short has no leads left, and the same totals" {
+  contest = Match(everyone, 2).plus(scored(ann: 5, bob: 1, cy: 0))
+  expect contest.cut_short().leads.is_empty()
+  expect contest.cut_short().totals == contest.totals
+}
