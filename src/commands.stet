@@ -23,6 +23,7 @@ pub type Command =
   | leave
   | start
   | start_match(Rounds)
+  | finish
   | log
   | score
   | play(Move)
@@ -52,6 +53,7 @@ pub fn parse(line: Str) -> Command {
     ["match"] => :start_match(matches.default_rounds)
     ["match", number] if parse_rounds(number) is some(rounds) => :start_match(rounds)
     ["match", ..] => fail BadCommand.bad_rounds
+    ["finish"] => :finish
     ["log"] => :log
     ["score"] => :score
     ["ask", ..] => :play(:ask(words[1..].join(" ")))

@@ -59,6 +59,7 @@ pub fn Hall.run(edit self, edit tx: Tx, name: Str, command: Command) {
     }
     :start => @deliver(edit tx, @rooms.at_to_edit(@room_of(name)).start())
     :start_match(rounds) => @deliver(edit tx, @rooms.at_to_edit(@room_of(name)).start_match(rounds))
+    :finish => @deliver(edit tx, @rooms.at_to_edit(@room_of(name)).finish(name))
     :log => @tell(edit tx, name, @rooms.at(@room_of(name)).log(name))
     :score => @tell(edit tx, name, @rooms.at(@room_of(name)).score())
     :play(move) => @deliver(edit tx, @rooms.at_to_edit(@room_of(name)).play(name, move))

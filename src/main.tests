@@ -753,18 +753,20 @@ test "a player who disconnects after choosing still scores, and is marked as awa
   })
 }
 
-// ann and bob ask open questions in turn until one door is left, and then both choose it.
-fn share_a_win(order: [Str]) -> Text {
-  var exit = "Elm"
+// The players ask open questions in turn until one door is left. Returns that door.
+fn find_exit(order: [Str]) -> Text {
   for day, door in keeper_names[..4] {
-    reply = send(order[day % 2], "ask a a says {door} leads out")
-    _ = receive(order[1 - day % 2])
-    if reply.contains("Ash says YES.") {
-      exit = door
-      break
-    }
+    reply = send(order[day % order.size], "ask a a says {door} leads out")
+    for name in order { _ = receive(name) }
+    if reply.contains("Ash says YES.") { return door }
   }
 
+  "Elm"
+}
+
+// ann and bob find the exit, and then both choose it.
+fn share_a_win(order: [Str]) -> Text {
+  exit = find_exit(order)
   _ = send("bob", "choose {exit}")
   send("ann", "choose {exit}")
 }
@@ -944,6 +946,158 @@ test "score shows just the caller the totals, without the game that's under way"
     _ = receive("bob")
     expect send("ann", "score") == "Totals: ann 0, bob 0, cy 0.\n"
     expect receive("bob") == ""
+  })
+}
+
+test "finish ends a match between games, and the room is then an ordinary one" with scenarios {
+  with_server(() => {
+    gather("attic", ["ann", "bob"])
+    _ = send("ann", "match 3")
+    _ = share_a_win(["ann", "bob"])
+    _ = send("ann", "start")
+    _ = share_a_win(["bob", "ann"])
+    _ = receive("bob")
+    lines = "bob finishes the match.\nTotals: ann 4, bob 4.\nann and bob share the match!\n"
+    expect send("bob", "finish") == lines
+    expect receive("ann") == lines
+
+    for line in ["score", "finish"] { expect send("bob", line) == "! No match is under way.\n" }
+    sign_in("dee")
+    expect send("dee", "rooms") == "attic: ann, bob\n"
+    expect send("dee", "join attic").starts_with("dee is here.")
+    expect send("dee", "start").starts_with("A new game begins. Order of turns: ann, bob, dee.\n")
+  })
+}
+
+test "one player can finish a match, and the next begins from nothing" with scenarios {
+  with_server(() => {
+    gather("attic", ["ann"])
+    _ = send("ann", "match 5")
+    _ = send("ann", "choose {find_exit(["ann"])}")
+    expect send("ann", "finish") == "ann finishes the match.\nTotals: ann 2.\nann wins the match!\n"
+    _ = send("ann", "match 1")
+    expect send("ann", "score") == "Totals: ann 0.\n"
+  })
+}
+
+test "a player who is away can win a match that's finished, and isn't told" with scenarios {
+  with_server(() => {
+    names = ["ann", "bob", "cy"]
+    gather("attic", names)
+    _ = send("ann", "match 2")
+    exit = find_exit(names)
+    _ = send("ann", "choose {exit}")
+    for name in names[1..] {
+      _ = send(name, "choose {if exit == "Ash" { "Elm" } else { "Ash" }}")
+    }
+
+    _ = send("ann", "leave")
+    for name in names { _ = receive(name) }
+    lines = "cy finishes the match.\nTotals: ann 2 (away), bob 0, cy 0.\nann wins the match!\n"
+    expect send("cy", "finish") == lines
+    expect receive("bob") == lines
+    expect receive("ann") == ""
+  })
+}
+
+test "nobody wins a match that's finished with no points" with scenarios {
+  with_server(() => {
+    gather("attic", ["ann", "bob"])
+    for line in ["match 3", "start", "start", "start"] {
+      _ = send("ann", line)
+      _ = finish_game(["ann", "bob"])
+    }
+
+    lines = "ann finishes the match.\nTotals: ann 0, bob 0.\nNobody wins the match.\n"
+    expect send("ann", "finish") == lines
+    expect receive("bob") == lines
+  })
+}
+
+test "finish needs a match with no game under way, and only the caller reads a refusal"
+    with scenarios {
+  with_server(() => {
+    sign_in("dee")
+    expect send("dee", "finish") == "! You aren't in a room. Type `join ROOM`.\n"
+    _ = start_game("cellar", ["di", "ed"])
+    expect send("di", "finish") == "! No match is under way.\n"
+    expect receive("ed") == ""
+
+    start_fixed_match()
+    expect send("bob", "finish") == "! A game is under way in that room.\n"
+    expect send("bob", "finish now") == "! That isn't a command. Type `help` for the list.\n"
+    for name in ["ann", "cy"] { expect receive(name) == "" }
+    _ = send("ann", "{veiled_question}\nchoose elm")
+    _ = send("bob", "{open_question}\nchoose elm")
+    expect send("cy", "choose ash")
+      .ends_with("\nTotals: ann 5, bob 1, cy 0.\nType `start` for the next game.\n")
+    expect send("cy", "start").starts_with("Round 1 of 1, led by bob.\n")
+  })
+}
+
+const mid_round_refusal = "! Not everyone has led a game in this round yet. Type `start`.\n"
+
+test "if nobody has left, a match can't be finished until everyone has led equally often"
+    with scenarios {
+  with_server(() => {
+    names = ["ann", "bob", "cy"]
+    gather("attic", names)
+    _ = send("ann", "match 2")
+    _ = finish_game(names)
+    for leader in names[1..] {
+      expect send("ann", "finish") == mid_round_refusal
+      for name in names { expect receive(name) == "" }
+      expect send("ann", "start").starts_with("Round 1 of 2, led by {leader}.\n")
+      _ = finish_game(names)
+    }
+
+    expect send("ann", "finish").starts_with("ann finishes the match.\n")
+  })
+}
+
+test "once somebody has left a match, even to come back, it can be finished in mid-round"
+    with scenarios {
+  with_server(() => {
+    play_fixed_game()
+    if each(false, true) {
+      _ = send("bob", "leave")
+    } else {
+      close("bob")
+      sign_in("bob")
+    }
+
+    _ = send("bob", "join attic")
+    expect send("bob", "finish")
+      == "bob finishes the match.\nTotals: ann 5, bob 1, cy 0.\nann wins the match!\n"
+
+    // That leaving doesn't count in the next match.
+    expect send("bob", "match").starts_with("A match of 2 rounds begins: ann, bob, cy.\n")
+    _ = finish_game(["ann", "bob", "cy"])
+    expect send("bob", "finish") == mid_round_refusal
+  })
+}
+
+test "when finishes race a start, the match either ends once or goes on" with scenarios {
+  with_server(() => {
+    names = ["ann", "bob", "cy"]
+    gather("attic", names)
+    for line in ["match 2", "start", "start"] {
+      _ = send("ann", line)
+      _ = finish_game(names)
+    }
+
+    lines = ["finish", "finish", "start"]
+    replies = simulate(only: [], () => tasks.map_index(3, i => send(names[i], lines[i])))
+    heard = List.filled_by(3, i => replies[i] + receive(names[i]))
+    expect heard.all(text => text.count("A new game begins.") == 1)
+    if heard[2].starts_with("Round 2 of 2, led by ann.\n") {
+      expect heard.all(text => not text.contains("finishes"))
+      expect heard[..2].all(text => text.ends_with("! A game is under way in that room.\n"))
+    } else {
+      expect heard.all(text => text.count("finishes the match.") == 1)
+      expect heard.all(text => not text.contains("Round "))
+      expect heard.count(text => text.contains("! No match is under way.\n")) == 1
+    }
   })
 }
 

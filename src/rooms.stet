@@ -75,6 +75,7 @@ pub table Refusal | message: Str {
   match_under_way | "A match is under way in that room."
   no_game         | "No game is under way. Type `start`."
   no_match        | "No match is under way."
+  mid_round       | "Not everyone has led a game in this round yet. Type `start`."
 }
 
 pub Refusal is Shown {
@@ -150,6 +151,7 @@ pub fn Room.leave(edit self, name: Str) -> List<Message> {
     stays_in_order(contest.players(), (old self).members, @members, name)
   }
 
+  @contest = @contest?.after_leaving()
   news = @tell_all("{name} has left.")
   edit game = @game else return news
   seat = seat_of(game, name)
@@ -262,6 +264,15 @@ pub fn Room.start_match(edit self, rounds: Rounds) -> List<Message> {
   prove @game is some(game) and game.names() == fresh.leads[0].order_of_turns(@members)
   prove @members.find(@members[0]) == 0
   news + told
+}
+
+pub fn Room.finish(edit self, name: Str) -> List<Message> {
+  contest = @contest else fail Refusal.no_match
+  if @game is not none { fail Refusal.game_under_way }
+  if not contest.can_be_cut_short() { fail Refusal.mid_round }
+  news = @tell_all(scoreboard.early_finish(name, contest.cut_short(), @members))
+  @contest = none
+  news
 }
 
 fn draw_game(names: [Text]) -> Game {

@@ -34,6 +34,11 @@ pub fn summary(contest: Match, present: [Text]) -> Text {
   "{totals(contest, present)}\n{next}"
 }
 
+// `contest` has been cut short already.
+pub fn early_finish(name: Str, contest: Match, present: [Text]) -> Text {
+  "{name} finishes the match.\n{summary(contest, present)}"
+}
+
 fn champions(contest: Match) -> Text {
   names = contest.champions().map(total => total.name)
   match names {
