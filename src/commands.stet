@@ -72,6 +72,7 @@ pub const help = """
   join ROOM      enter a room, or open a new one
   start          begin a game with everyone in the room (alone, it's practice)
   match N        begin a match of 1 to 5 rounds, for points (2 if N is left out)
+  finish         end the match early, between games, and name its champion
   ask ...        on your turn: ask ash whether birch says elm leads out
   pass           give up your turn
   choose KEEPER  pick that keeper's door, at any time, once and for all

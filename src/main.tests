@@ -1111,8 +1111,16 @@ test "help and rules explain matches and points" with scenarios {
   })
 }
 
+test "help lists finish, and rules mentions it" with scenarios {
+  with_server(() => {
+    sign_in("ann")
+    expect send("ann", "help").contains("\nfinish ")
+    expect send("ann", "rules").contains("`finish`")
+  })
+}
+
 test "a command's word can be a name" with scenarios {
   with_server(() => {
-    for name in ["help", "quit", "match", "score"] { sign_in(name) }
+    for name in ["help", "quit", "match", "score", "finish"] { sign_in(name) }
   })
 }

@@ -32,6 +32,8 @@ pub const rules = """
   one with no fact. Anything else scores 0. The highest total wins the match.
   If you leave, you keep your total, and can join again between games, but
   `start` skips your lead if it comes up while you're away.
+  Between games, anybody can type `finish` to end the match on its totals so
+  far. Unless somebody has left the match, the round has to be over first.
   """
 
 fn yes_or_no(is_true: Bool) -> Str {

@@ -43,7 +43,7 @@ test "no command needs memory for each of the other players" {
   arrive("ann")
   lines = [
     "join attic", "rooms", "help", "rules", "start", "ask a b lies", "pass", "log", "choose elm",
-    "match 5", "score", "choose elm", "start", "leave",
+    "match 5", "choose elm", "finish", "match 5", "score", "choose elm", "start", "leave",
   ]
   for entry in commands.help.lines() {
     word = entry.cut(' ').0
