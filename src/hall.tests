@@ -6,6 +6,7 @@ type Action =
   | leave
   | start
   | start_match
+  | finish
   | score
   | ask
   | pass
@@ -23,6 +24,7 @@ fn line_for(action: Action) -> Str? {
     :leave => "leave"
     :start => "start"
     :start_match => "match 1"
+    :finish => "finish"
     :score => "score"
     :ask => "ask ash whether birch said yesterday elm leads out"
     :pass => "pass"

@@ -609,6 +609,16 @@ fn random_match_action(model: Referee, edit rng: random.Rng) -> (Text, Action) {
   (asker, :ask(Question { keeper: "Ash", speakers, doors }))
 }
 
+// The same players, who now and then try to finish, and often do so between a match's games.
+fn random_finishing_action(model: Referee, edit rng: random.Rng) -> (Text, Action) {
+  is_between_games = model.has_match() and model.turn_began() is none
+  if rng.chance(if is_between_games { 0.4 } else { 0.05 }) {
+    return (referee.names[rng.below(referee.names.size)], :finish)
+  }
+
+  random_match_action(model, edit rng)
+}
+
 fn act(name: Str, action: Action, today: Int) -> Text {
   match action {
     :join => send(name, "join attic")
@@ -620,6 +630,7 @@ fn act(name: Str, action: Action, today: Int) -> Text {
     }
     :start => send(name, "start")
     :start_match(rounds) => send(name, "match {rounds}")
+    :finish => send(name, "finish")
     :score => send(name, "score")
     :ask(question) => {
       words = question.words(day => match day - today {
@@ -696,6 +707,11 @@ test "whatever players do, each is sent just what the referee expects, on time" 
 
 test "in matches too, each is sent just what the referee expects" (seed: u32) with scenarios {
   play_against_referee(seed, steps: 150, dawdling: 0.05, random_match_action)
+}
+
+test "when matches are finished early, each is sent just what the referee expects" (seed: u32)
+    with scenarios {
+  play_against_referee(seed, steps: 150, dawdling: 0.05, random_finishing_action)
 }
 
 // In the next game, Elm leads out, and the facts are "On day 3, Cedar lies", "On day 1, Birch lies"

@@ -15,6 +15,7 @@ pub type Action =
   | reconnect
   | start
   | start_match(Int)
+  | finish
   | score
   | ask(Question)
   | pass
@@ -51,6 +52,7 @@ data Match {
   players: List<Text>,
   rounds: Int,
   leads_gone: Int = 0,
+  departures: Int = 0,
   points: List<(Text, Int)> = [],  // from every finished game
 }
 
@@ -183,6 +185,13 @@ fn Referee.refusal(self, name: Str, action: Action) -> Str? {
     return if @contest is none { "No match is under way." } else { none }
   }
 
+  if action is :finish {
+    contest = @contest else return "No match is under way."
+    if @game is not none { return "A game is under way in that room." }
+    if contest.departures > 0 or contest.leads_gone % contest.players.size == 0 { return none }
+    return "Not everyone has led a game in this round yet. Type `start`."
+  }
+
   if action is :start_match(_) and @contest is not none {
     return "A match is under way in that room."
   }
@@ -219,6 +228,12 @@ pub fn Referee.follow(edit self, name: Str, action: Action, heard: Heard) {
       @tell_all("A match of {length} begins: {@members.join(", ")}.")
       @contest = Match { players: @members, rounds }
       @start(heard)
+    }
+    :finish => {
+      contest = @contest.take() else panic("no match")
+      @tell_all("{name} finishes the match.")
+      @tell_all(contest.totals(@members))
+      @tell_all(contest.outcome())
     }
     :score => @tell(name, (@contest else panic("no match")).totals(@members))
     :ask(question) => @ask(name, question, heard)
@@ -309,6 +324,7 @@ fn Referee.choose(edit self, name: Str, door: Str, heard: Heard) {
 fn Referee.leave(edit self, name: Str, heard: Heard) {
   @members.retain(member => member != name)
   if @members.is_empty() { @contest = none }
+  if edit @contest is some(contest) { contest.departures += 1 }
   @tell_all("{name} has left.")
   edit game = @game else return
   game.seats[game.seat_of(name)].left_on = game.day()
