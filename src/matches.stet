@@ -15,7 +15,7 @@ pub type Match {
 }
 
 pub fn Match.new(players: [Text], rounds: Rounds) -> Match {
-  claim result.rounds == rounds and result.players() == players
+  claim result.rounds == rounds and result.players() == players and not result.has_lost_player
   claim every total in result.totals { total.points == 0 }
 
   // In each round, every player leads one game, in the match's order.
@@ -45,6 +45,7 @@ pub spec fn Match.took_lead(self, before: Match, present: [Text], taken: Lead?) 
   gone = before.leads.size - @leads.size
   @rounds == before.rounds
     and @totals == before.totals
+    and @has_lost_player == before.has_lost_player
     and gone >= 0
     and @leads == before.leads[gone..]
     and if taken is some(lead) {
@@ -94,6 +95,7 @@ pub fn Lead.order_of_turns(self, present: [Text]) -> List<Text> {
 // Returns the match with a finished game's points added.
 pub fn Match.plus(self, scores: [Score]) -> Match {
   claim result.rounds == @rounds and result.leads == @leads and result.players() == @players()
+  claim result.has_lost_player == @has_lost_player
 
   // Each total grows by just that player's points.
   claim every place, total in @totals {
@@ -110,10 +112,24 @@ pub fn Match.plus(self, scores: [Score]) -> Match {
 }
 
 // Returns the match as it is once somebody has left it.
-pub fn Match.after_leaving(self) -> Match { Match { ..self, has_lost_player: true } }
+pub fn Match.after_leaving(self) -> Match {
+  claim result.has_lost_player
+  claim result.rounds == @rounds and result.totals == @totals and result.leads == @leads
+
+  Match { ..self, has_lost_player: true }
+}
+
+// Everyone began with as many leads, so this is whether they've all had as many.
+pub spec fn Match.has_even_leads(self) -> Bool {
+  every one in @players(), other in @players() {
+    @leads.count(lead => lead.leader == one) == @leads.count(lead => lead.leader == other)
+  }
+}
 
 // If nobody leaves, everyone has to lead equally often, so the match can only stop between rounds.
 pub fn Match.can_be_cut_short(self) -> Bool {
+  claim result == (@has_lost_player or @has_even_leads())
+
   leads_left = @players().map(player => @leads.count(lead => lead.leader == player))
   @has_lost_player or leads_left.all(count => count == leads_left[0])
 }

@@ -212,6 +212,24 @@ pub proof fn score_tells_nothing(one: Room, two: Room, viewer: Str) {
   claim if one.score() returns first and two.score() returns second { first == second }
 }
 
+fn reply_to_finish(edit room: Room, name: Str) -> Reply {
+  :told(room.finish(name) catch refusal { return :refused("{refusal}") })
+}
+
+pub fn finishing_tells_nothing(
+  edit one: Room,
+  edit two: Room,
+  viewer: Str,
+  name: Str,
+) -> ProofOnly<Bool> fails nothing {
+  proved require look_alike(one, two, viewer), one.game is not none
+  claim result
+
+  first = reply_to_finish(edit one, name)
+  second = reply_to_finish(edit two, name)
+  proof_only(first is :refused(_) and reply_alike(one, first, two, second, viewer))
+}
+
 proof fn logs_alike(one: Game, two: Game, seat: Seat) {
   require seat < one.names().size, one.looks_like(two, one.name(seat))
   claim if narration.log(one, seat) returns first and narration.log(two, seat) returns second {

@@ -49,9 +49,13 @@ pub type Room {
   claim if @contest is some(contest) {
     @members == contest.players().filter(player => @members.has(player))
   }
-  // Between one start and the next, a match changes only as a game ends. It then gets that game's
-  // points, once, or it's over if no lead is left.
-  claim every method except [start, start_match] {
+  // Until it has lost a player, they're all of them, so `start` skips no lead.
+  claim if @contest is some(contest) and not contest.has_lost_player {
+    @members == contest.players()
+  }
+  // Between one start and the next, or a finish, a match changes only as a game ends. It then gets
+  // that game's points, once, or it's over if no lead is left. `leave` has this claim too.
+  claim every method except [start, start_match, finish, leave] {
     if (old self).game is not none and @game is none and (old self).contest is some(before) {
       last results.judge returned judgment
         and @contest
@@ -144,6 +148,19 @@ pub fn Room.leave(edit self, name: Str) -> List<Message> {
   // If this ends the game, everyone is sent its ending.
   claim if (old self).game is not none and @game is none {
     last Room.carry_on returned told and result.ends_with(told)
+  }
+
+  // A match notes that it has lost a player. Otherwise it changes only if this ends its game.
+  claim if (old self).game is not none and @game is none and (old self).contest is some(before) {
+    last results.judge returned judgment
+      and @contest
+        == if before.leads.is_empty() {
+          none
+        } else {
+          before.after_leaving().plus(points.scores(judgment))
+        }
+  } else {
+    @contest == (old self).contest?.after_leaving()
   }
 
   @members.retain(member => member != name)
@@ -267,6 +284,46 @@ pub fn Room.start_match(edit self, rounds: Rounds) -> List<Message> {
 }
 
 pub fn Room.finish(edit self, name: Str) -> List<Message> {
+  // Between a match's games, it's refused only to keep the leads even when nobody has left.
+  claim if (old self).contest is some(before) {
+    if (old self).game is not none {
+      fails Refusal.game_under_way
+    } else if before.has_lost_player or before.has_even_leads() {
+      succeeds
+    } else {
+      fails Refusal.mid_round
+    }
+  } else {
+    fails Refusal.no_match
+  }
+
+  claim if fails { self == old self }
+
+  // Every member is sent the match's end, on the totals that it had. The room is then ordinary.
+  claim if succeeds and (old self).contest is some(before) {
+    last Match.cut_short returned ended
+      and ended.totals == before.totals
+      and ended.leads.is_empty()
+      and result.size == @members.size
+      and every at, message in result {
+        message.to == @members[at]
+          and message.text == scoreboard.early_finish(name, ended, @members)
+      }
+  }
+
+  claim if succeeds {
+    @contest is none and @game is none and @members == (old self).members
+  }
+
+  // Nobody escapes a game that's going badly, or takes the title while a rival is owed more leads.
+  claim @game == (old self).game
+  claim if succeeds and (old self).contest is some(before) and not before.has_lost_player {
+    every rival in @members, member in @members {
+      before.leads.count(lead => lead.leader == rival)
+        <= before.leads.count(lead => lead.leader == member)
+    }
+  }
+
   contest = @contest else fail Refusal.no_match
   if @game is not none { fail Refusal.game_under_way }
   if not contest.can_be_cut_short() { fail Refusal.mid_round }
