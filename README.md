@@ -58,6 +58,10 @@ other players and the one with no fact. Anything else scores 0, and the highest 
 `score` shows the totals. A player who leaves keeps theirs, and can `join` again between games under
 the same name, but `start` skips their lead if it comes up while they're away.
 
+Between games, anybody can type `finish` to drop the games that are left, and name the champion on the
+totals so far. If nobody has left the match, that has to wait for the end of a round, so that everyone
+has asked first equally often.
+
 ## What's proved
 - **Answers.** Each follows the keepers' cycles through every level of nesting. A game is played on
   the arrangement that was drawn as it started, and that never changes.
@@ -68,7 +72,7 @@ the same name, but `start` skips their lead if it comes up while they're away.
   still lead out, and always include the real one.
 - **Privacy.** Until a game ends, nothing that a room tells a player depends on a rival's fact, on
   which door a rival chose, or on the arrangement, beyond the player's own fact and each yes or no.
-  That covers the opening, moves and their refusals, leaving, timeouts, `log` and `score`.
+  That covers the opening, moves and their refusals, leaving, timeouts, `log`, `score` and `finish`.
 - **Turns.** They go round the table four times. Only the player whose turn it is can ask or pass. A
   question uses one turn and one day, and the room addresses it, with its answer, to every member. A
   pass or a timeout uses just the turn. Choosing or leaving removes that player's turns, and no others.
@@ -87,7 +91,10 @@ the same name, but `start` skips their lead if it comes up while they're away.
 - **Leads.** A match has one lead for each player in each round, in its order. `start` takes the next
   whose player is present, who asks first, with the other members following round. So if nobody
   leaves, everyone asks first equally often. A room drops its match exactly when the last lead's game
-  ends, or `start` finds no lead to take.
+  ends, `start` finds no lead to take, or `finish` succeeds.
+- **Finishing.** `finish` succeeds exactly when it's between a match's games, and either somebody has
+  left the match or everyone has had as many leads. The room then addresses the match's end to every
+  member, on the totals that it had, and keeps its members in order. A refused one changes nothing.
 - **A match's players.** They're the members that the room had, in that order, and its members keep
   to that order until it's over. Nobody else can join, and nobody can join during a game.
 
@@ -99,7 +106,7 @@ These are **only tested**:
 - Reading a typed command, and passing the question in it to the game.
 - The wording of facts, answers, the log and the ending, including whom the log names as each asker.
 - The wording of a match's lines, including the order of the totals and who is marked as away, and
-  what's sent when `start` ends a match.
+  what's sent when `start` ends a match. That includes turning the totals into `finish`'s three lines.
 - Delivering each message to the right connection, the list of rooms, and who is in which room. That
   includes that no two players have one name, and that a room that empties loses its match.
 - The timer that notices a deadline, and the limits on lines, silence and slow readers.
