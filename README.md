@@ -66,7 +66,7 @@ has asked first equally often.
 - **Answers.** Each follows the keepers' cycles through every level of nesting. A game is played on
   the arrangement that was drawn as it started, and that never changes.
 - **Facts.** Every starting fact is true, differs from the others, and leaves all five doors possible.
-  The keeper, day and doors that it names don't depend on the arrangement.
+  The dealer picks the keeper, day and doors that it names without looking at the arrangement.
 - **Knowing.** A player is said to have known from exactly the answer after which every arrangement
   that fits their evidence has the same exit. The doors shown as open are exactly those that could
   still lead out, and always include the real one.
@@ -90,32 +90,38 @@ has asked first equally often.
   champions are exactly those with the highest total, unless that's 0.
 - **Leads.** A match has one lead for each player in each round, in its order. `start` takes the next
   whose player is present, who asks first, with the other members following round. So if nobody
-  leaves, everyone asks first equally often. A room drops its match exactly when the last lead's game
-  ends, `start` finds no lead to take, or `finish` succeeds.
-- **Finishing.** `finish` succeeds exactly when it's between a match's games, and either somebody has
-  left the match or everyone has had as many leads. The room then addresses the match's end to every
-  member, on the totals that it had, and keeps its members in order. A refused one changes nothing.
+  leaves, everyone asks first equally often. While its room has members, a match ends exactly when the
+  last lead's game ends, `start` finds no lead to take, or `finish` succeeds.
+- **Finishing.** `finish` works only between a match's games. There it succeeds exactly when everyone
+  has led equally often, or somebody has left the match, even if they've come back. The match ends on
+  the totals that it had, the room addresses that news to every member, and the members keep their
+  order. A refused `finish` changes nothing.
 - **A match's players.** They're the members that the room had, in that order, and its members keep
-  to that order until it's over. Nobody else can join, and nobody can join during a game.
+  to that order until it's over. Only their names can join, and nobody can join during a game. A player
+  is just a name, so whoever signs in with a disconnected player's name can take their place and total.
 
-The proofs stop at the messages that a room returns, and are about calls that don't panic. They say
-nothing of how long a reply takes. The privacy proofs go method by method, in src/privacy.stet, so a
-new command needs one of its own.
+The proofs stop where a room addresses a message to a player, and don't cover sending it. They're
+about calls that don't panic, and say nothing of how long a reply takes. The privacy proofs go method
+by method, in src/privacy.stet, so a new command needs one of its own.
 
 These are **only tested**:
 - Reading a typed command, and passing the question in it to the game.
-- The wording of facts, answers, the log and the ending, including whom the log names as each asker.
-- The wording of a match's lines, including the order of the totals and who is marked as away, and
-  what's sent when `start` ends a match. That includes turning the totals into `finish`'s three lines.
+- That the choice or departure which ends a game is recorded as it happened, such as which door the
+  last player chose. The proofs of knowing, winning and points take that record as given.
+- Putting the proved results into words: that facts, answers, the log, the ending and a match's lines
+  show the right names, days, doors and points. That includes the order of the totals, who is marked as
+  away, `finish`'s three lines, and what's sent when `start` ends a match.
 - Delivering each message to the right connection, the list of rooms, and who is in which room. That
   includes that no two players have one name, and that a room that empties loses its match.
 - The timer that notices a deadline, and the limits on lines, silence and slow readers.
 - That others are still served when hundreds of games end at once, when clients fill the server and
   don't read, and when there are 20,000 rooms.
-- That arrangements and facts vary from game to game. How evenly they're drawn isn't measured.
+- That arrangements and facts vary from game to game. Nothing proves or measures how evenly they're
+  drawn, or that the dealer's random numbers are independent of the arrangement.
 
-That no two keepers share a cycle is checked at run time wherever it isn't proved, and so is that
-each member of a room has a seat in its game, and that a player has at most 64 clues to be judged on.
+Three things are **checked as the server runs**, wherever they aren't proved: that no two keepers share
+a cycle, that each member of a room has a seat in its game, and that a player is judged on at most 64
+clues.
 
 ## The code
 | In src/ | What it has |
