@@ -508,6 +508,55 @@ test "wherever a line pauses, the player hears the game, and the line gets one r
   })
 }
 
+// A simulated server has no memory limit to fill, so this one is told how many players to admit.
+fn with_small_server(places: Int, scenario: fn()) {
+  scenarios.run(() => {
+    with Shared = hall.new(3m) {
+      _ = listener.serve(
+        "127.0.0.1",
+        scenarios.port,
+        listener.Options { ..talk.options, max_connections: places },
+        _ => {},
+        connection => talk.handle_connection(edit connection),
+        talk.send_goodbye,
+        background: timer.run,
+      )
+    }
+
+    0
+  }, scenario)
+}
+
+fn expect_to_be_turned_away() {
+  reply = write_bytes("newcomer", "", 1s)
+  expect reply.bytes() == "The server is full. Try again later.\n" and reply.is_closed()
+  close("newcomer")
+}
+
+test "a newcomer to a full server doesn't take the seat of a slow typist" with scenarios {
+  with_small_server(places: 64, () => {
+    gather("x", ["ann", "bob"])
+    _ = send("ann", "match 1")
+    for i in 0..62 { sign_in("other{i}") }
+    if each(false, true) {
+      for (piece, pause) in [("ask ash ", 35s), ("whether ", 30s)] {
+        _ = write_bytes("ann", piece, 0s)
+        wait(pause)
+      }
+    } else {
+      for key in "ask ash whether ".pad_end(35).bytes {
+        _ = write_bytes("ann", [key], 0s)
+        wait(2s)
+      }
+    }
+
+    expect_to_be_turned_away()
+    exchange = "Day 1: ann asks Ash whether Elm leads out.\n  Ash says "
+    expect send("ann", "elm leads out").starts_with(exchange)
+    expect receive("bob").contains(exchange)
+  })
+}
+
 test "a player who stops reading doesn't hold up the game, and is disconnected" with scenarios {
   with_server(() => {
     _ = start_game("attic", ["ann", "bob"])
