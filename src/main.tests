@@ -557,6 +557,43 @@ test "a newcomer to a full server doesn't take the seat of a slow typist" with s
   })
 }
 
+type Seconds = Int where 0 <= it <= 55
+type PieceSize = Int where 1 <= it <= 600
+
+// Part of a line, which may make it too long, and the silence that follows.
+data Piece { size: PieceSize, pause: Seconds }
+
+test "however a player with a name types, a full server turns each newcomer away" (
+  pieces: [Piece; 6],
+  is_playing: Bool,
+) with scenarios {
+  with_small_server(places: 2, () => {
+    for name in ["ann", "bob"] { sign_in(name) }
+    if is_playing { _ = send("ann", "join attic\nstart") }
+    for piece in pieces {
+      expect not write_bytes("ann", " ".repeat(piece.size), 0s).is_closed()
+      wait(Duration.from_seconds(piece.pause))
+      expect_to_be_turned_away()
+    }
+
+    expect send("ann", "\nhelp").ends_with("disconnect\n")
+    expect send("bob", "help").ends_with("disconnect\n")
+  })
+}
+
+test "a full server still frees the place of a client with no name, or one that stops in mid-line"
+    with scenarios {
+  with_small_server(places: 1, () => {
+    _ = receive("nameless")
+    wait(10s)
+    sign_in("ann")
+    _ = write_bytes("ann", "ask ash ", 0s)
+    wait(61s)
+    expect receive("ann") == "You took too long. Goodbye.\n"
+    sign_in("bob")
+  })
+}
+
 test "a player who stops reading doesn't hold up the game, and is disconnected" with scenarios {
   with_server(() => {
     _ = start_game("attic", ["ann", "bob"])
