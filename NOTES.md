@@ -14,8 +14,9 @@
 5. Only the player whose turn it is can ask. Everyone hears the answer, and one day passes.
 6. My choice is final, and a guess never beats a deduction.
 7. A player who goes silent or disconnects can't hold up the game for good.
-8. A crowd never costs me my seat: newcomers are turned away before memory runs out. Nor do other
-   people's games freeze the server as they end.
+8. A crowd never costs me my seat: newcomers are turned away before memory runs out, and once I've
+   given a name, none gets my place, however slowly I type. Nor do other people's games freeze the
+   server as they end.
 9. In a match, a game's winners score more in it than anybody else, a guess scores nothing, and my
    total is exactly the sum of my points.
 10. Scores give away nothing about a game that isn't over.

@@ -10,7 +10,7 @@ Type a name, then `join attic`, and `start` once everyone is there. Alone, it's 
 several games for points, and `rules` and `help` explain the rest. Nothing is saved, and there are no
 passwords or encryption. The server admits 2,048 players for each GB of its memory limit
 (`STET_MEMORY`, or else the machine's), if it has the file descriptors, and tells the rest that it's
-full.
+full. A player who has given a name never loses their place to a newcomer.
 
 ## The game
 Ash, Birch, Cedar, Dogwood and Elm each keep a door, and one door leads out. Each keeper lies (L) or
@@ -114,6 +114,7 @@ These are **only tested**:
 - Delivering each message to the right connection, the list of rooms, and who is in which room. That
   includes that no two players have one name, and that a room that empties loses its match.
 - The timer that notices a deadline, and the limits on lines, silence and slow readers.
+- That a player keeps their place on a full server, however slowly they type.
 - That others are still served when hundreds of games end at once, when clients fill the server and
   don't read, and when there are 20,000 rooms.
 - That arrangements and facts vary from game to game. Nothing proves or measures how evenly they're

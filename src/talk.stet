@@ -27,6 +27,9 @@ pub fn handle_connection(edit connection: listener.Connection) {
   connection.send("Welcome to Ask the Other Doorkeeper.\n")
   presence = sign_in(edit connection)
   name = presence.name
+
+  // Otherwise a full listener would give a newcomer the place of a player who's slow to end a line.
+  connection.evict_when_full = :never
   connection.send("Hello, {name}. Type `rules`, `help`, or `join ROOM` to play.\n")
 
   // A player may listen for a long time. TCP keepalive drops a dead one.
