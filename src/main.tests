@@ -614,6 +614,20 @@ test "a player who falls 64 KB behind what the room says is disconnected" with s
   })
 }
 
+test "a rival who leaves and joins over and over doesn't cost a slow reader their lead"
+    with scenarios {
+  with_server(() => {
+    gather("x", ["cy", "vic"])
+    _ = send("cy", "match 1")
+    _ = finish_game(["cy", "vic"])
+    for _ in 0..40 { _ = send("cy", "leave\njoin x\n".repeat(100)) }
+    _ = send("cy", "start")
+    heard = receive("vic")
+    expect heard.contains("\nRound 1 of 1, led by vic.\nA new game begins.")
+    expect heard.ends_with("your turn: ask, pass or choose. You have 4 turns left.\n")
+  })
+}
+
 test "the time for a turn can be set" with scenarios {
   scenarios.run(main, settings: ["--listen", "127.0.0.1:8090", "--turn-time", "20s"], () => {
     gather("attic", ["ann"])

@@ -36,7 +36,7 @@ pub fn with_server<E>(work: fn() fails E, turn_time: Duration = 3m, memory: syst
   }
 }
 
-pub unique type Client { socket: net.Conn, unread: Text = "" }
+pub unique type Client { pub socket: net.Conn, pub unread: Text = "" }
 
 pub fn sign_in(name: Str) -> Client {
   var client = Client { socket: net.connect("127.0.0.1", port()) }
