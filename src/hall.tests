@@ -1,3 +1,5 @@
+import clock { FakeRandom }
+
 const names = ["ann", "bob", "cy"]
 
 type Action =
@@ -94,4 +96,59 @@ test "a player who stops reading is dropped, and their outbox stays bounded" {
   expect outbox.is_last and outbox.text.ends_with("You fell too far behind.\n")
   expect outbox.text.size <= max_outbox_size + 100
   expect not hall.take_outbox("bob").is_last
+}
+
+fn without_notices(text: Str) -> List<Text> {
+  text.lines()
+    .filter(line => not line.contains(" is here. ") and not line.ends_with(" has left."))
+    .map(line => copy line)
+}
+
+// A hall, and all that each player has read from it.
+data Readers { hall: Hall, heard: Map<Text, Text> = Map(), keep_up: Bool }
+
+fn Readers.catch_up(edit self, name: Str) {
+  outbox = @hall.take_outbox(name)
+  expect not outbox.is_last
+  @heard.get_or_insert(name, "").add(outbox.text)
+}
+
+// As in the server, a player's own outbox is taken before each of their lines.
+fn Readers.type_line(edit self, name: Str, line: Str) {
+  for reader in names {
+    if @keep_up or reader == name { @catch_up(reader) }
+  }
+
+  @hall.type_line(name, line)
+}
+
+// Before the step, the visitor leaves and joins this many times, if a game doesn't keep them out.
+data Flood { visitor: u8, visits: Visits, then: Step }
+type Visits = Int where 0 <= it <= 1000
+
+fn heard_after(floods: [Flood], keep_up: Bool) -> List<List<Text>> {
+  var readers = Readers { hall: Hall { turn_time: 1m }, keep_up }, tx = Tx.for_test()
+  for name in names { _ = readers.hall.arrive(name) }
+  for name in names { readers.type_line(name, "join attic") }
+  with Random = FakeRandom.new() {
+    for Flood { visitor, visits, then } in floods {
+      for _ in 0..visits {
+        for line in ["leave", "join attic"] { readers.type_line(names[visitor % 3], line) }
+      }
+
+      if line_for(then.action) is some(line) { readers.type_line(names[then.who % 3], line) }
+      if then.action == :wait {
+        readers.hall.time_out(edit tx, "attic", Clock.monotonic() + 1m)
+      }
+    }
+  }
+
+  for name in names { readers.catch_up(name) }
+  names.map(name => without_notices(readers.heard[name]))
+}
+
+test "whoever comes and goes, a player who's behind stays, and misses nothing but notices" (
+  floods: [Flood; 6],
+) {
+  expect heard_after(floods, keep_up: false) == heard_after(floods, keep_up: true)
 }

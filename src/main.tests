@@ -2,7 +2,7 @@
 // race can be repeated.
 import random
 import tasks
-import server/scenarios { checkpoint, close, send_sigterm, wait, write_bytes }
+import server/scenarios { checkpoint, close, send_sigterm, wait, write_bytes, write_bytes_until }
 import ./keepers { Keeper }
 import ./referee { Action, Heard, Question, Referee }
 
@@ -625,6 +625,24 @@ test "a rival who leaves and joins over and over doesn't cost a slow reader thei
     heard = receive("vic")
     expect heard.contains("\nRound 1 of 1, led by vic.\nA new game begins.")
     expect heard.ends_with("your turn: ask, pass or choose. You have 4 turns left.\n")
+  })
+}
+
+test "a player who keeps up misses no notice while several strangers come and go" with scenarios {
+  with_server(() => {
+    gather("x", ["vic"])
+    strangers = ["ann", "bob", "cy"]
+    for name in strangers { sign_in(name) }
+    (heard, _) = tasks.all(
+      () => write_bytes_until("vic", "", 1m, _ => false).bytes().utf8_lossy(),
+      () => tasks.map(strangers, name => {
+        for _ in 0..10 { _ = send(name, "join x\nleave\n".repeat(100)) }
+      }),
+    )
+
+    for name in strangers {
+      expect heard.count("{name} is here.") == 1000 and heard.count("{name} has left.") == 1000
+    }
   })
 }
 

@@ -55,3 +55,42 @@ test "no command needs memory for each of the other players" {
     expect reply != "" and not reply.starts_with("!")
   }
 }
+
+// Joins, and is gone without waiting for anything, like a connection that has closed already.
+// Returns whether the room had a seat.
+fn drop_in(name: Str) -> Bool {
+  arrive(name)
+  run_command(name, "join attic")
+  reply = shared_state.change(Shared, (state, _) => state.take_outbox(name)).text
+  depart(name)
+  reply.contains("{name} is here.")
+}
+
+// Takes a player's output as soon as there is any, until a line that begins with `last`.
+fn keep_up(name: Str, last: Str) -> Text {
+  var heard = ""
+  while not heard.contains("\n{last}") {
+    expect hall.output_signal(name)
+      .wait_until(1m, () => shared_state.read(Shared, state => state.has_output(name)))
+    outbox = shared_state.change(Shared, (state, _) => state.take_outbox(name))
+    expect not outbox.is_last
+    heard.add(outbox.text)
+  }
+
+  heard
+}
+
+test "a player who keeps up misses no notice when thousands of connections drop in at once" {
+  arrive("vic")
+  _ = reply_to("vic", "join attic")
+  (heard, seated) = tasks.all(
+    () => keep_up("vic", last: "The end."),
+    () => {
+      seated = tasks.map_index(3000, i => drop_in("stranger{i}"))
+      shared_state.change(Shared, (state, tx) => state.tell(edit tx, "vic", "The end."))
+      seated.count(had_seat => had_seat)
+    },
+  )
+
+  expect seated > 0 and heard.count(" is here.") == seated and heard.count(" has left.") == seated
+}
