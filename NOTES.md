@@ -1,6 +1,11 @@
 # Notes
 
 ## Open questions about the spec
+- How slowly may a player read, and still count as reading (rule 14)? The server only sees reading when
+  the player's system reports it, in steps of up to about 360 KB. So after a flood of notices, a player
+  who reads under about 6 KB a second can look just like one who has read nothing for a minute, and
+  who has to be disconnected. They're treated alike. Keeping them would take a longer wait than a minute,
+  or a limit on how fast anybody can join and leave.
 - Should `finish` work partway through a round that nobody has left? Its ticket lets any member finish
   between any two games, but doesn't mention rule 11, which that would break: ann could lead the first
   game, and finish as champion before bob had led one. So rule 11 is kept, and just that `finish` is
@@ -23,6 +28,7 @@
 11. If nobody leaves a match, everyone asks first equally often.
 12. Finishing a match changes nobody's total.
 13. A `finish` that's refused changes nothing.
+14. While I keep reading, other people's coming and going never costs me my seat.
 
 ## Other rules that a player would notice
 - Evidence is the public rules, a player's own fact and the answers that they heard. What one might
@@ -46,8 +52,8 @@
   A command's word, such as `help` or `quit`, can be a name.
 - A refusal begins with `! `. A line over 512 bytes is refused, and at the name prompt it ends the
   connection, as does a minute of silence there.
-- A player who falls 64 KB behind in reading is disconnected. So is one who sends part of a line and
-  then nothing for a minute.
+- A player who sends part of a line and then nothing for a minute is disconnected.
+- A player's own `is here` is the reply to their `join`, so they never miss it, however far behind.
 - `rooms` lists the first 20 rooms by name that have a free seat, and counts the rest. It leaves out
   a room with a game or a match under way.
 

@@ -12,6 +12,13 @@ passwords or encryption. The server admits 2,048 players for each GB of its memo
 (`STET_MEMORY`, or else the machine's), if it has the file descriptors, and tells the rest that it's
 full. A player who has given a name never loses their place to a newcomer.
 
+The server holds up to 64 KB for a player who's behind in reading, beyond what's already on its way.
+When that's full, it drops the `is here` and `has left` notices in it, and nothing else, so others'
+coming and going disconnects nobody who's reading. A player who keeps up misses none. A player is
+disconnected if they fall 64 KB behind in other output, or read nothing that's waiting for a minute.
+Their system reports reading in steps of up to about 360 KB, so with a backlog, under 6 KB a second may
+look like nothing.
+
 ## The game
 Ash, Birch, Cedar, Dogwood and Elm each keep a door, and one door leads out. Each keeper lies (L) or
 tells the truth (T) on a different secret cycle, out of LT, TL, LTT, TLT, TTL, TLL, LTL and LLT.
@@ -99,9 +106,12 @@ has asked first equally often.
 - **A match's players.** They're the members that the room had, in that order, and its members keep
   to that order until it's over. Only their names can join, and nobody can join during a game. A player
   is just a name, so whoever signs in with a disconnected player's name can take their place and total.
+- **Falling behind.** Nothing that's queued for a player is dropped until over 64 KB would be waiting.
+  Queuing a notice never disconnects them, or drops anything but notices. Other output disconnects them
+  exactly when over 64 KB of it would be waiting.
 
-The proofs stop where a room addresses a message to a player, and don't cover sending it. They're
-about calls that don't panic, and say nothing of how long a reply takes. The privacy proofs go method
+The proofs stop where a room addresses a message to a player. Apart from the outbox's limit, they don't
+cover sending it. They're about calls that don't panic, and say nothing of how long a reply takes. The privacy proofs go method
 by method, in src/privacy.stet, so a new command needs one of its own.
 
 These are **only tested**:
@@ -113,7 +123,9 @@ These are **only tested**:
   away, `finish`'s three lines, and what's sent when `start` ends a match.
 - Delivering each message to the right connection, the list of rooms, and who is in which room. That
   includes that no two players have one name, and that a room that empties loses its match.
-- The timer that notices a deadline, and the limits on lines, silence and slow readers.
+- The timer that notices a deadline, and the limits on lines, silence and a minute without reading.
+- That just the `is here` and `has left` lines are queued as notices, and that a player who keeps up
+  misses none, however many connections they come from.
 - That a player keeps their place on a full server, however slowly they type.
 - That others are still served when hundreds of games end at once, when clients fill the server and
   don't read, and when there are 20,000 rooms.
@@ -135,6 +147,7 @@ clues.
 | commands, grammar | what players type |
 | narration, ending, scoreboard | what players read |
 | rooms, hall | who hears what, and the state that connections share |
+| outboxes | what a player has yet to be sent, and what's dropped if they fall behind |
 | privacy | the proofs that a room gives nothing away |
 | talk, timer, main | one connection, the turn clock, and the options |
 

@@ -4,16 +4,13 @@ import shared_state { SharedState, Table, Tx, Visitor }
 import tasks
 import ./commands { Command }
 import ./narration
+import ./outboxes { Outbox, Output }
 import ./rooms { Message, Refusal, Room }
 
-pub const max_outbox_size = 64 << 10  // A player who falls further behind is disconnected.
 const max_rooms_listed = 20
 const output_added = tasks.Notify.new()
 
-// What a player has yet to be sent. If `is_last` is set, their connection ends after that.
-pub data Outbox { text: Text = "", is_last: Bool = false }
-
-data Guest { outbox: Outbox = Outbox {}, room: Text? = none }
+data Guest { outbox: Outbox = Outbox(), room: Text? = none }
 
 pub shared port Shared = SharedState<Hall>
 
@@ -113,23 +110,20 @@ fn Hall.leave(edit self, edit tx: Tx, name: Str, room_name: Str) {
 }
 
 fn Hall.deliver(edit self, edit tx: Tx, messages: [Message]) {
-  for message in messages { @tell(edit tx, message.to, message.text) }
+  for message in messages { @tell(edit tx, message.to, message.text, message.is_notice) }
 }
 
 // Queues one or more lines for a player. `text` has no final newline.
-pub fn Hall.tell(edit self, edit tx: Tx, name: Str, text: Str) {
-  edit outbox = @guests.at_to_edit(name).outbox
-  if outbox.is_last { return }
-  outbox.is_last = outbox.text.size + text.size > max_outbox_size
-  outbox.text.add(if outbox.is_last { "You fell too far behind.\n" } else { "{text}\n" })
+pub fn Hall.tell(edit self, edit tx: Tx, name: Str, text: Str, is_notice: Bool = false) {
+  @guests.at_to_edit(name).outbox.add(text, is_notice)
   tx.wake_all(output_signal(name))
 }
 
 // This is woken whenever something is added to the player's outbox.
 pub fn output_signal(name: Str) -> tasks.Notify { output_added.derive_from_text(name) }
 
-pub fn Hall.has_output(self, name: Str) -> Bool { @guests.at(name).outbox.text != "" }
+pub fn Hall.has_output(self, name: Str) -> Bool { not @guests.at(name).outbox.is_empty() }
 
-pub fn Hall.take_outbox(edit self, name: Str) -> Outbox {
-  replace(edit @guests.at_to_edit(name).outbox, Outbox {})
+pub fn Hall.take_outbox(edit self, name: Str) -> Output {
+  replace(edit @guests.at_to_edit(name).outbox, Outbox()).output()
 }

@@ -94,7 +94,7 @@ test "a player who stops reading is dropped, and their outbox stays bounded" {
   for _ in 0..200 { hall.type_line("ann", "rules") }
   outbox = hall.take_outbox("ann")
   expect outbox.is_last and outbox.text.ends_with("You fell too far behind.\n")
-  expect outbox.text.size <= max_outbox_size + 100
+  expect outbox.text.size <= outboxes.max_size + 100
   expect not hall.take_outbox("bob").is_last
 }
 
@@ -151,4 +151,12 @@ test "whoever comes and goes, a player who's behind stays, and misses nothing bu
   floods: [Flood; 6],
 ) {
   expect heard_after(floods, keep_up: false) == heard_after(floods, keep_up: true)
+}
+
+test "the reply to a player's own join isn't dropped to make room" {
+  var hall = Hall { turn_time: 1m }, tx = Tx.for_test()
+  _ = hall.arrive("ann")
+  hall.type_line("ann", "join attic")
+  hall.tell(edit tx, "ann", "x".repeat(outboxes.max_size))
+  expect hall.take_outbox("ann").text.starts_with("ann is here.")
 }

@@ -1,6 +1,7 @@
 // These tests run the real main on a simulated network and clock, so a wait takes no time and a
 // race can be repeated.
 import random
+import shared_state
 import tasks
 import server/scenarios { checkpoint, close, send_sigterm, wait, write_bytes, write_bytes_until }
 import ./keepers { Keeper }
@@ -509,20 +510,18 @@ test "wherever a line pauses, the player hears the game, and the line gets one r
 }
 
 // A simulated server has no memory limit to fill, so this one is told how many players to admit.
+// The test provides its hall.
 fn with_small_server(places: Int, scenario: fn()) {
   scenarios.run(() => {
-    with Shared = hall.new(3m) {
-      _ = listener.serve(
-        "127.0.0.1",
-        scenarios.port,
-        listener.Options { ..talk.options, max_connections: places },
-        _ => {},
-        connection => talk.handle_connection(edit connection),
-        talk.send_goodbye,
-        background: timer.run,
-      )
-    }
-
+    _ = listener.serve(
+      "127.0.0.1",
+      scenarios.port,
+      listener.Options { ..talk.options, max_connections: places },
+      _ => {},
+      connection => talk.handle_connection(edit connection),
+      talk.send_goodbye,
+      background: timer.run,
+    )
     0
   }, scenario)
 }
@@ -533,7 +532,8 @@ fn expect_to_be_turned_away() {
   close("newcomer")
 }
 
-test "a newcomer to a full server doesn't take the seat of a slow typist" with scenarios {
+test "a newcomer to a full server doesn't take the seat of a slow typist"
+    with scenarios, Shared = hall.new(3m) {
   with_small_server(places: 64, () => {
     gather("x", ["ann", "bob"])
     _ = send("ann", "match 1")
@@ -566,7 +566,7 @@ data Piece { size: PieceSize, pause: Seconds }
 test "however a player with a name types, a full server turns each newcomer away" (
   pieces: [Piece; 6],
   is_playing: Bool,
-) with scenarios {
+) with scenarios, Shared = hall.new(3m) {
   with_small_server(places: 2, () => {
     for name in ["ann", "bob"] { sign_in(name) }
     if is_playing { _ = send("ann", "join attic\nstart") }
@@ -582,7 +582,7 @@ test "however a player with a name types, a full server turns each newcomer away
 }
 
 test "a full server still frees the place of a client with no name, or one that stops in mid-line"
-    with scenarios {
+    with scenarios, Shared = hall.new(3m) {
   with_small_server(places: 1, () => {
     _ = receive("nameless")
     wait(10s)
@@ -604,12 +604,31 @@ test "a player who stops reading doesn't hold up the game, and is disconnected" 
   })
 }
 
-test "a player who falls 64 KB behind what the room says is disconnected" with scenarios {
+test "a player who falls 64 KB behind in anything but notices is disconnected"
+    with scenarios, Shared = hall.new(3m) {
+  with_small_server(places: 2, () => {
+    gather("attic", ["ann", "bob"])
+
+    // A game can't say this much in the minute that ann has to read some of it.
+    for _ in 0..300 {
+      shared_state.change(Shared, (state, tx) => state.tell(edit tx, "ann", "x".repeat(1000)))
+      wait(1ms)
+    }
+
+    reply = write_bytes("ann", "", 1s)
+    expect reply.bytes().ends_with("You fell too far behind.\n") and reply.is_closed()
+    expect receive("bob") == "ann has left.\n"
+  })
+}
+
+test "a player who reads nothing for a minute is disconnected, even if only notices are waiting"
+    with scenarios {
   with_server(() => {
     gather("attic", ["ann", "bob"])
     for _ in 0..30 { _ = send("bob", "leave\njoin attic\n".repeat(100)) }
-    reply = write_bytes("ann", "", 1s)
-    expect reply.bytes().ends_with("You fell too far behind.\n") and reply.is_closed()
+    wait(50s)
+    expect receive("bob") == ""
+    wait(15s)
     expect receive("bob") == "ann has left.\n"
   })
 }

@@ -14,7 +14,8 @@ import ./points
 import ./results
 import ./scoreboard
 
-pub data Message { to: Text, text: Text }
+// A notice says that somebody else has come or gone. A player who's far behind may miss it.
+pub data Message { to: Text, text: Text, is_notice: Bool = false }
 
 // Nobody can join during a game, so each member then has a seat in it. A game is dropped as soon as
 // it's over, and so is a match.
@@ -90,6 +91,11 @@ pub fn Room.new(turn_time: Duration) -> Room { Room { turn_time } }
 
 fn Room.tell_all(self, text: Str) -> List<Message> { @members.map(to => Message { to, text }) }
 
+// To a player who has just joined, this is the reply to their own command, and not a notice.
+fn Room.notify_all(self, about: Str, text: Str) -> List<Message> {
+  @members.map(to => Message { to, text, is_notice: to != about })
+}
+
 // Gives each member the text that's meant for their seat.
 fn Room.tell_each(self, game: Game, text_for: fn(Seat) -> Text) -> List<Message> {
   @members.map(to => Message { to, text: text_for(seat_of(game, to)) })
@@ -131,7 +137,7 @@ pub fn Room.join(edit self, name: Str) -> List<Message> {
     @members.push(name)
   }
 
-  @tell_all("{name} is here. In this room: {@members.join(", ")}. Type `start` to begin.")
+  @notify_all(name, "{name} is here. In this room: {@members.join(", ")}. Type `start` to begin.")
 }
 
 pub fn Room.leave(edit self, name: Str) -> List<Message> {
@@ -169,7 +175,7 @@ pub fn Room.leave(edit self, name: Str) -> List<Message> {
   }
 
   @contest = @contest?.after_leaving()
-  news = @tell_all("{name} has left.")
+  news = @notify_all(name, "{name} has left.")
   edit game = @game else return news
   seat = seat_of(game, name)
   ends_turn = game.asker() == seat

@@ -5,6 +5,7 @@ import tasks
 import server/listener
 import ./commands
 import ./hall { Shared }
+import ./outboxes
 
 const max_line_size = 512
 
@@ -12,7 +13,7 @@ pub const options: listener.Options = listener.Options {
   shutdown_timeout: 4s,
   files_per_connection: 0,
   // For a player who doesn't read, there's the output that's being sent, and then a full outbox.
-  memory_per_connection: 4 * hall.max_outbox_size,
+  memory_per_connection: 4 * outboxes.max_size,
   limits: tasks.Limits { cpu: :per_slice(10s), memory: 1 << 20 },
 }
 
@@ -48,10 +49,15 @@ pub fn handle_connection(edit connection: listener.Connection) {
 }
 
 fn run_command(name: Str, line: Str) {
-  shared_state.change(
-    Shared,
-    (state, tx) => state.run(edit tx, name, commands.parse(line)),
-  ) catch e {
+  {
+    command = commands.parse(line)
+    shared_state.change(Shared, (state, tx) => state.run(edit tx, name, command))
+
+    // The room's members get a turn to send the notice before this player can leave again.
+    // Otherwise a crowd that joined and disconnected at once could fill the outbox of a player who
+    // keeps up.
+    if command is :join(_) { _ = tasks.sleep(0s) }
+  } catch e {
     refusal = "! {e}"
     shared_state.change(Shared, (state, tx) => state.tell(edit tx, name, refusal))
   }

@@ -34,8 +34,8 @@ fn hoard(number: Int, backlog: Backlog, edit visitor: Client) -> net.Conn? {
     visitor.send("{"join room{number}\nleave\n".repeat(500)}help")
     _ = visitor.read_past("disconnect\n")
 
-    // The system's buffer grows at the first delayed ACK, after some 40 ms. If the outbox overflows
-    // before that, the buffer may take all of it, and then the server is rid of this hoarder.
+    // The system's buffer grows at the first delayed ACK, after some 40 ms. If the outbox fills
+    // before that, the buffer may take all of it, and then the server holds nothing.
     if burst == 0 { _ = tasks.sleep(80ms) }
   }
 
