@@ -1230,6 +1230,57 @@ test "once somebody has left a match, even to come back, it can be finished in m
   })
 }
 
+// ann and bob begin a match of two rounds, and she wins its first game.
+fn let_ann_lead_and_win() {
+  gather("x", ["ann", "bob"])
+  _ = send("ann", "match 2")
+  exit = find_exit(["ann", "bob"])
+  _ = send("ann", "choose {exit}")
+  _ = send("bob", "choose {if exit == "Ash" { "Elm" } else { "Ash" }}")
+  _ = receive("ann")
+}
+
+test "leaving and coming back doesn't let the player in front finish before her rival has led"
+    with scenarios {
+  with_server(() => {
+    let_ann_lead_and_win()
+    _ = send("ann", "leave\njoin x")
+    _ = receive("bob")
+    for (name, other) in [("ann", "bob"), ("bob", "ann")] {
+      expect send(name, "finish") == mid_round_refusal
+      expect receive(other) == ""
+      expect send(name, "score") == "Totals: ann 2, bob 0.\n"
+    }
+
+    _ = send("ann", "start")
+    _ = finish_game(["ann", "bob"])
+    expect send("ann", "finish")
+      == "ann finishes the match.\nTotals: ann 2, bob 0.\nann wins the match!\n"
+  })
+}
+
+test "a match can be finished in mid-round while a player is away" with scenarios {
+  with_server(() => {
+    let_ann_lead_and_win()
+    _ = send("bob", "leave")
+    _ = receive("ann")
+    expect send("ann", "finish")
+      == "ann finishes the match.\nTotals: ann 2, bob 0 (away).\nann wins the match!\n"
+  })
+}
+
+test "a player who comes back after a skipped lead still gets their next one" with scenarios {
+  with_server(() => {
+    let_ann_lead_and_win()
+    _ = send("bob", "leave")
+    expect send("ann", "start").contains("Round 2 of 2, led by ann.\n")
+    _ = finish_game(["ann"])
+    _ = send("bob", "join x")
+    _ = receive("ann")
+    expect send("ann", "finish") == mid_round_refusal
+  })
+}
+
 test "when finishes race a start, the match either ends once or goes on" with scenarios {
   with_server(() => {
     names = ["ann", "bob", "cy"]
