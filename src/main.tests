@@ -756,6 +756,21 @@ fn random_finishing_action(model: Referee, edit rng: random.Rng) -> (Text, Actio
   random_match_action(model, edit rng)
 }
 
+// The same again, but between games they often step out, and mostly come straight back.
+fn random_returning_action(model: Referee, edit rng: random.Rng) -> (Text, Action) {
+  if model.turn_began() is not none { return random_match_action(model, edit rng) }
+  for name in referee.names {
+    if not model.members.has(name) and rng.chance(0.8) { return (name, :join) }
+  }
+
+  if rng.chance(0.3) {
+    anyone = referee.names[rng.below(referee.names.size)]
+    return (anyone, if rng.chance(0.5) { :leave } else { :reconnect })
+  }
+
+  random_finishing_action(model, edit rng)
+}
+
 fn act(name: Str, action: Action, today: Int) -> Text {
   match action {
     :join => send(name, "join attic")
@@ -849,6 +864,11 @@ test "in matches too, each is sent just what the referee expects" (seed: u32) wi
 test "when matches are finished early, each is sent just what the referee expects" (seed: u32)
     with scenarios {
   play_against_referee(seed, steps: 150, dawdling: 0.05, random_finishing_action)
+}
+
+test "when players step out between games, each is sent just what the referee expects" (seed: u32)
+    with scenarios {
+  play_against_referee(seed, steps: 150, dawdling: 0.05, random_returning_action)
 }
 
 // In the next game, Elm leads out, and the facts are "On day 3, Cedar lies", "On day 1, Birch lies"

@@ -52,7 +52,6 @@ data Match {
   players: List<Text>,
   rounds: Int,
   leads_gone: Int = 0,
-  departures: Int = 0,
   points: List<(Text, Int)> = [],  // from every finished game
 }
 
@@ -188,7 +187,8 @@ fn Referee.refusal(self, name: Str, action: Action) -> Str? {
   if action is :finish {
     contest = @contest else return "No match is under way."
     if @game is not none { return "A game is under way in that room." }
-    if contest.departures > 0 or contest.leads_gone % contest.players.size == 0 { return none }
+    is_anybody_away = @members.size < contest.players.size
+    if is_anybody_away or contest.leads_gone % contest.players.size == 0 { return none }
     return "Not everyone has led a game in this round yet. Type `start`."
   }
 
@@ -324,7 +324,6 @@ fn Referee.choose(edit self, name: Str, door: Str, heard: Heard) {
 fn Referee.leave(edit self, name: Str, heard: Heard) {
   @members.retain(member => member != name)
   if @members.is_empty() { @contest = none }
-  if edit @contest is some(contest) { contest.departures += 1 }
   @tell_all("{name} has left.")
   edit game = @game else return
   game.seats[game.seat_of(name)].left_on = game.day()

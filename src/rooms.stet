@@ -290,11 +290,12 @@ pub fn Room.start_match(edit self, rounds: Rounds) -> List<Message> {
 }
 
 pub fn Room.finish(edit self, name: Str) -> List<Message> {
-  // Between a match's games, it's refused only to keep the leads even when nobody has left.
+  // Between a match's games, it's refused only to keep the leads even when nobody is away.
   claim if (old self).contest is some(before) {
     if (old self).game is not none {
       fails Refusal.game_under_way
-    } else if before.has_lost_player or before.has_even_leads() {
+    } else if before.has_even_leads()
+        or any player in before.players() { not @members.has(player) } {
       succeeds
     } else {
       fails Refusal.mid_round
@@ -321,9 +322,10 @@ pub fn Room.finish(edit self, name: Str) -> List<Message> {
     @contest is none and @game is none and @members == (old self).members
   }
 
-  // Nobody escapes a game that's going badly, or takes the title while a rival is owed more leads.
+  // Nobody escapes a game that's going badly, or takes the title while everyone is here and a
+  // rival is owed more leads.
   claim @game == (old self).game
-  claim if succeeds and (old self).contest is some(before) and not before.has_lost_player {
+  claim if succeeds and (old self).contest is some(before) and @members == before.players() {
     every rival in @members, member in @members {
       before.leads.count(lead => lead.leader == rival)
         <= before.leads.count(lead => lead.leader == member)
