@@ -6,10 +6,6 @@
   who reads under about 6 KB a second can look just like one who has read nothing for a minute, and
   who has to be disconnected. They're treated alike. Keeping them would take a longer wait than a minute,
   or a limit on how fast anybody can join and leave.
-- Should `finish` work partway through a round that nobody has left? Its ticket lets any member finish
-  between any two games, but doesn't mention rule 11, which that would break: ann could lead the first
-  game, and finish as champion before bob had led one. So rule 11 is kept, and just that `finish` is
-  refused. To allow it, rule 11 needs an exception for `finish`.
 
 ## Rules that must always hold
 1. Every answer follows the keepers' fixed cycles, through each level of nesting.
@@ -29,6 +25,7 @@
 12. Finishing a match changes nobody's total.
 13. A `finish` that's refused changes nothing.
 14. While I keep reading, other people's coming and going never costs me my seat.
+15. While all of a match's players are present, it can't be finished partway through a round.
 
 ## Other rules that a player would notice
 - Evidence is the public rules, a player's own fact and the answers that they heard. What one might
@@ -79,8 +76,8 @@
   its match.
 - Between a match's games, any member may type `finish`, with nothing after it, to drop the games
   that haven't begun. Everyone in the room reads who did, the totals and who won.
-- Partway through a round, `finish` is refused unless somebody has left the match (rule 11). Any
-  leaving or disconnecting since the match began counts, even if that player has come back.
+- Partway through a round, `finish` is refused unless one of the match's players is away just then,
+  whoever left earlier. A round is over once each of its leads has been played or skipped.
 - With no match, `finish` is told that, even during a game. During a match's game, it's told that a
   game is under way.
 - During a match, `match` and an outsider's `join` are told that a match is under way. A player who

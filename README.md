@@ -66,8 +66,8 @@ other players and the one with no fact. Anything else scores 0, and the highest 
 the same name, but `start` skips their lead if it comes up while they're away.
 
 Between games, anybody can type `finish` to drop the games that are left, and name the champion on the
-totals so far. If nobody has left the match, that has to wait for the end of a round, so that everyone
-has asked first equally often.
+totals so far. While all of the match's players are in the room, that has to wait for the end of a
+round, so that nobody loses their lead in it.
 
 ## What's proved
 - **Answers.** Each follows the keepers' cycles through every level of nesting. A game is played on
@@ -100,7 +100,7 @@ has asked first equally often.
   leaves, everyone asks first equally often. While its room has members, a match ends exactly when the
   last lead's game ends, `start` finds no lead to take, or `finish` succeeds.
 - **Finishing.** `finish` works only between a match's games. There it succeeds exactly when everyone
-  has led equally often, or somebody has left the match, even if they've come back. The match ends on
+  has as many leads left as everyone else, or one of the match's players is away. The match ends on
   the totals that it had, the room addresses that news to every member, and the members keep their
   order. A refused `finish` changes nothing.
 - **A match's players.** They're the members that the room had, in that order, and its members keep

@@ -1228,7 +1228,7 @@ test "if nobody has left, a match can't be finished until everyone has led equal
   })
 }
 
-test "once somebody has left a match, even to come back, it can be finished in mid-round"
+test "once a player who left or disconnected is back, the round has to be played out"
     with scenarios {
   with_server(() => {
     play_fixed_game()
@@ -1240,12 +1240,6 @@ test "once somebody has left a match, even to come back, it can be finished in m
     }
 
     _ = send("bob", "join attic")
-    expect send("bob", "finish")
-      == "bob finishes the match.\nTotals: ann 5, bob 1, cy 0.\nann wins the match!\n"
-
-    // That leaving doesn't count in the next match.
-    expect send("bob", "match").starts_with("A match of 2 rounds begins: ann, bob, cy.\n")
-    _ = finish_game(["ann", "bob", "cy"])
     expect send("bob", "finish") == mid_round_refusal
   })
 }
@@ -1339,7 +1333,8 @@ test "help lists finish, and rules mentions it" with scenarios {
   with_server(() => {
     sign_in("ann")
     expect send("ann", "help").contains("\nfinish ")
-    expect send("ann", "rules").contains("`finish`")
+    rules = send("ann", "rules")
+    expect rules.contains("`finish`") and rules.contains("Unless a player is away just then")
   })
 }
 

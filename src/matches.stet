@@ -9,13 +9,12 @@ pub data Lead { round: Int, leader: Text }
 
 pub type Match {
   pub readonly rounds: Rounds,
-  pub readonly totals: List<Score>,            // in the match's order
-  pub readonly leads: List<Lead>,              // those whose games have yet to begin
-  pub readonly has_lost_player: Bool = false,  // whether anybody has left it, even if they're back
+  pub readonly totals: List<Score>,  // in the match's order
+  pub readonly leads: List<Lead>,    // those whose games have yet to begin
 }
 
 pub fn Match.new(players: [Text], rounds: Rounds) -> Match {
-  claim result.rounds == rounds and result.players() == players and not result.has_lost_player
+  claim result.rounds == rounds and result.players() == players
   claim every total in result.totals { total.points == 0 }
 
   // In each round, every player leads one game, in the match's order.
@@ -45,7 +44,6 @@ pub spec fn Match.took_lead(self, before: Match, present: [Text], taken: Lead?) 
   gone = before.leads.size - @leads.size
   @rounds == before.rounds
     and @totals == before.totals
-    and @has_lost_player == before.has_lost_player
     and gone >= 0
     and @leads == before.leads[gone..]
     and if taken is some(lead) {
@@ -95,7 +93,6 @@ pub fn Lead.order_of_turns(self, present: [Text]) -> List<Text> {
 // Returns the match with a finished game's points added.
 pub fn Match.plus(self, scores: [Score]) -> Match {
   claim result.rounds == @rounds and result.leads == @leads and result.players() == @players()
-  claim result.has_lost_player == @has_lost_player
 
   // Each total grows by just that player's points.
   claim every place, total in @totals {
@@ -111,27 +108,20 @@ pub fn Match.plus(self, scores: [Score]) -> Match {
   Match { ..self, totals }
 }
 
-// Returns the match as it is once somebody has left it.
-pub fn Match.after_leaving(self) -> Match {
-  claim result.has_lost_player
-  claim result.rounds == @rounds and result.totals == @totals and result.leads == @leads
-
-  Match { ..self, has_lost_player: true }
-}
-
-// Everyone began with as many leads, so this is whether they've all had as many.
+// Everyone began with as many leads, so this is whether they've all had, or missed, as many.
 pub spec fn Match.has_even_leads(self) -> Bool {
   every one in @players(), other in @players() {
     @leads.count(lead => lead.leader == one) == @leads.count(lead => lead.leader == other)
   }
 }
 
-// If nobody leaves, everyone has to lead equally often, so the match can only stop between rounds.
-pub fn Match.can_be_cut_short(self) -> Bool {
-  claim result == (@has_lost_player or @has_even_leads())
+// While all of its players are present, a match can only stop between rounds.
+pub fn Match.can_be_cut_short(self, present: [Text]) -> Bool {
+  claim result == (@has_even_leads() or any player in @players() { not present.has(player) })
 
+  if @players().any(player => not present.has(player)) { return true }
   leads_left = @players().map(player => @leads.count(lead => lead.leader == player))
-  @has_lost_player or leads_left.all(count => count == leads_left[0])
+  leads_left.all(count => count == leads_left[0])
 }
 
 // Returns the match without the games that haven't begun.

@@ -50,13 +50,15 @@ test "ties go in the match's order and share the match, unless nobody has scored
   expect names(contest.champions()) == ["bob", "ann"]
 }
 
-test "a match can be cut short between rounds, or at any point once somebody has left" {
+test "a match can be cut short between rounds, or at any point while somebody is away" {
   players = List.filled_by(each(1..=5), place => "p{place}")
   var contest = Match(players, each(1..=5)), led = 0
   while contest.take_lead(players) is not none {
     led += 1
-    expect contest.can_be_cut_short() == (led % players.size == 0)
-    expect contest.after_leaving().can_be_cut_short()
+    expect contest.can_be_cut_short(players) == (led % players.size == 0)
+    for away in players {
+      expect contest.can_be_cut_short(players.filter(name => name != away))
+    }
   }
 }
 

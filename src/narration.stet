@@ -33,7 +33,7 @@ pub const rules = """
   If you leave, you keep your total, and can join again between games, but
   `start` skips your lead if it comes up while you're away.
   Between games, anybody can type `finish` to end the match on its totals so
-  far. Unless somebody has left the match, the round has to be over first.
+  far. Unless a player is away just then, the round has to be over first.
   """
 
 fn yes_or_no(is_true: Bool) -> Str {

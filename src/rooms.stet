@@ -50,13 +50,13 @@ pub type Room {
   claim if @contest is some(contest) {
     @members == contest.players().filter(player => @members.has(player))
   }
-  // Until it has lost a player, they're all of them, so `start` skips no lead.
-  claim if @contest is some(contest) and not contest.has_lost_player {
-    @members == contest.players()
+  // Until somebody leaves, they're all of them, so `start` skips no lead.
+  claim every method except [leave] {
+    if (old self).has_everyone() { @has_everyone() }
   }
   // Between one start and the next, or a finish, a match changes only as a game ends. It then gets
-  // that game's points, once, or it's over if no lead is left. `leave` has this claim too.
-  claim every method except [start, start_match, finish, leave] {
+  // that game's points, once, or it's over if no lead is left.
+  claim every method except [start, start_match, finish] {
     if (old self).game is not none and @game is none and (old self).contest is some(before) {
       last results.judge returned judgment
         and @contest
@@ -65,6 +65,8 @@ pub type Room {
       @contest == (old self).contest
     }
   }
+
+spec fn Room.has_everyone(self) -> Bool { @contest is none or @contest?.players() == @members }
 
 // The last chance to choose counts as one more turn.
 spec fn is_same_turn(before: Game, after: Game) -> Bool {
@@ -156,25 +158,11 @@ pub fn Room.leave(edit self, name: Str) -> List<Message> {
     last Room.carry_on returned told and result.ends_with(told)
   }
 
-  // A match notes that it has lost a player. Otherwise it changes only if this ends its game.
-  claim if (old self).game is not none and @game is none and (old self).contest is some(before) {
-    last results.judge returned judgment
-      and @contest
-        == if before.leads.is_empty() {
-          none
-        } else {
-          before.after_leaving().plus(points.scores(judgment))
-        }
-  } else {
-    @contest == (old self).contest?.after_leaving()
-  }
-
   @members.retain(member => member != name)
   proof if @contest is some(contest) {
     stays_in_order(contest.players(), (old self).members, @members, name)
   }
 
-  @contest = @contest?.after_leaving()
   news = @notify_all(name, "{name} has left.")
   edit game = @game else return news
   seat = seat_of(game, name)
@@ -334,7 +322,7 @@ pub fn Room.finish(edit self, name: Str) -> List<Message> {
 
   contest = @contest else fail Refusal.no_match
   if @game is not none { fail Refusal.game_under_way }
-  if not contest.can_be_cut_short() { fail Refusal.mid_round }
+  if not contest.can_be_cut_short(@members) { fail Refusal.mid_round }
   news = @tell_all(scoreboard.early_finish(name, contest.cut_short(), @members))
   @contest = none
   news
