@@ -926,6 +926,45 @@ test "a player who disconnects after choosing still scores, and is marked as awa
   })
 }
 
+// ann leads, and her fact is "On day 3, Cedar lies." Elm's door leads out.
+fn start_fixed_duel() {
+  gather("attic", ["ann", "bob"])
+  fix_next_game(2)
+  expect send("ann", "match 1").contains("Only you know: On day 3, Cedar lies.\n")
+}
+
+test "a rival who is in the dark is worth a point, whether they stay or leave" with scenarios {
+  with_server(() => {
+    start_fixed_duel()
+    lines = each("leave", "quit", "choose ash\nleave", "choose ash", "")
+    if lines == "" { close("bob") } else { _ = send("bob", lines) }
+    expect send("ann", veiled_question).contains("Ash says NO.")
+    ending = send("ann", "choose elm")
+    expect ending.contains("\nPoints: ann 4, bob 0.\n")
+
+    evidence = if lines == "choose ash" { "ABCDE" } else { "gone " }
+    expect ending.contains("\nafter day 1   ....E  {evidence}  ABCDE\n")
+    choice = if lines.starts_with("choose") {
+      "chose Ash on day 1: the wrong door"
+    } else {
+      "didn't choose"
+    }
+
+    expect ending.contains("\nbob never had enough evidence, and {choice}.\n")
+  })
+}
+
+test "a rival who left isn't in the dark if they would have known" with scenarios {
+  with_server(() => {
+    start_fixed_duel()
+    _ = send("bob", "leave")
+    expect send("ann", open_question).contains("Ash says YES.")
+    ending = send("ann", "choose elm")
+    expect ending.contains("\nPoints: ann 2, bob 0.\n")
+    expect ending.contains("\nbob never had enough evidence, and didn't choose.\n")
+  })
+}
+
 // The players ask open questions in turn until one door is left. Returns that door.
 fn find_exit(order: [Str]) -> Text {
   for day, door in keeper_names[..4] {
