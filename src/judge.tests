@@ -116,8 +116,10 @@ pub fn ending(players: [Player], answers: [Report], shown: Str) -> Ending {
   var text = "The game is over. {exit}'s door leads out.\nThe cycles were: {cycles}.\n"
   for player in players { text.add("{player.name}'s fact: {player.fact}\n") }
 
-  columns = players.map(player => {
-    open_doors([player.meaning], answers[..(player.left_on else answers.size + 1) - 1])
+  // The points go by what each player would have known by staying, and the rest by what they heard.
+  if_stayed = players.map(player => open_doors([player.meaning], answers))
+  columns = List.filled_by(players.size, at => {
+    copy if_stayed[at][..players[at].left_on else answers.size + 1]
   })
 
   listener = open_doors([], answers)
@@ -155,9 +157,8 @@ pub fn ending(players: [Player], answers: [Report], shown: Str) -> Ending {
     var total = 1
     if finishes.all(other => other.1 >= finish) { total += 1 }
     if listener[day - 1].count(".") < 4 { total += 1 }
-    for other, player in players {
-      if other == at or (player.left_on is some(left_on) and left_on < day) { continue }
-      if columns[other][day - 1].count(".") < 4 { total += 1 }
+    for other, cells in if_stayed {
+      if other != at and cells[day - 1].count(".") < 4 { total += 1 }
     }
 
     total

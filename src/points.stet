@@ -42,10 +42,10 @@ pub fn scores(judgment: Judgment) -> List<Score> {
   judgment.standings.map(one => Score { name: one.player.name, points: earned(one, judgment) })
 }
 
-// A player who heard this many answers, and whose evidence then left more than one door open.
+// A player whose fact and this many answers leave more than one door open, even if they had left.
 spec fn was_in_the_dark(record: Record, seat: Int, heard: Int) -> Bool {
   0 <= seat < record.players.size
-    and 0 <= heard <= results.heard_in_all(record, seat)
+    and 0 <= heard <= record.answers.size
     and not settles_exit(results.evidence_of(record, seat, heard))
 }
 
@@ -82,4 +82,23 @@ pub proof fn everyone_gets_their_due(record: Record, seat: Seat) {
     prove judgment.standings.count(one => is_in_the_dark(one.knowledge, heard))
       == seats.count(other => other != seat and was_in_the_dark(record, other, heard))
   }
+}
+
+// Two games go the same way, but for who left and when. Everyone scores the same in both.
+pub proof fn leaving_changes_no_points(one: Record, two: Record, seat: Seat) {
+  require one.secret == two.secret, one.answers == two.answers
+  require seat < one.players.size, one.players.size == two.players.size
+  require every at, player in one.players {
+    player.fact == two.players[at].fact and player.choice == two.players[at].choice
+  }
+
+  claim if results.judge(one) returns first
+      and results.judge(two) returns second
+      and scores(first) returns these
+      and scores(second) returns those {
+    these[seat].points == those[seat].points
+  }
+
+  everyone_gets_their_due(one, seat)
+  everyone_gets_their_due(two, seat)
 }
