@@ -26,6 +26,7 @@
 13. A `finish` that's refused changes nothing.
 14. While I keep reading, other people's coming and going never costs me my seat.
 15. While all of a match's players are present, it can't be finished partway through a round.
+16. A listener is in the dark or not on the same terms, whether they stay or leave.
 
 ## Other rules that a player would notice
 - Evidence is the public rules, a player's own fact and the answers that they heard. What one might
@@ -40,7 +41,8 @@
 - The others are told when a player chooses, but not what. That player has no more turns.
 - After the last turn, those who haven't chosen get one more turn's time to do so.
 - Leaving or disconnecting gives up the seat for the rest of that game. A choice that was already
-  made still stands and scores, and later answers aren't counted as that player's evidence.
+  made still stands and scores, and the ending doesn't show later answers as that player's evidence.
+  They count only toward a rival's points.
 - Any member can start a game, and nobody can join a room during one. Outside a match, the first
   turn moves to the next member with each game.
 - Players are trusted. One person can take several seats and pool their facts, any member can start
@@ -62,9 +64,9 @@
   others who are present follow in that order, wrapping round.
 - A deduction scores 1, plus 1 if it wins the game, shared or not, plus 1 for each listener in the
   dark. Anything else scores 0.
-- The listeners are that game's other players, whether or not they've chosen, and the listener with
-  no fact. One is in the dark who heard every answer given before the choice, and whose evidence
-  then left more than one door open.
+- The listeners are that game's other players, whether or not they've chosen or left, and the listener
+  with no fact. One is in the dark whose fact, with every answer given before the choice, leaves more
+  than one door open.
 - A game's ending gives its points, in its order of turns, and then the totals. Those go highest
   first, with ties in the match's order, and mark whoever is away. `score` shows the caller the
   totals, which count finished games only.

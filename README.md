@@ -55,9 +55,10 @@ time has run out, the server shows the secrets and when each player knew:
 `match N` begins a match of 1 to 5 rounds, or `match` one of 2. In each round, every player leads one
 game, and asks first in it. The first game begins at once, and each later one at anybody's `start`.
 
-A deduction scores 1, plus 1 if it wins the game, plus 1 for each listener in the dark: one who heard
-every answer before the choice, and still had more than one door open. The listeners are the game's
-other players and the one with no fact. Anything else scores 0, and the highest total wins the match.
+A deduction scores 1, plus 1 if it wins the game, plus 1 for each listener in the dark: one whose
+fact, with every answer before the choice, leaves more than one door open. The listeners are the one
+with no fact and the game's other players, who are judged as if they'd stayed if they have left.
+Anything else scores 0, and the highest total wins the match.
 
     Points: bob 1, cy 0, ann 4.
     Totals: ann 9, bob 2, cy 0 (away).
@@ -91,8 +92,9 @@ round, so that nobody loses their lead in it.
   the ones who knew first. So a guess never wins, and if anybody deduced the exit, somebody does.
 - **The clock.** Each new turn sets a deadline one turn's time ahead, and nothing moves it during that
   turn. No move adds a turn, and each timeout uses one up or ends the game.
-- **Points.** Each player gets exactly the points that the rule above gives for what they and the
-  listeners heard. A game's winners score more in it than anybody else, and only a deduction scores.
+- **Points.** Each player gets exactly the points that the rule above gives for the game's facts,
+  answers and choices. Given those, it makes no difference who left, or when. A game's winners score
+  more in it than anybody else, and only a deduction scores.
 - **Totals.** They start at 0, and change only as a game ends, by each player's points in it. The
   champions are exactly those with the highest total, unless that's 0.
 - **Leads.** A match has one lead for each player in each round, in its order. `start` takes the next

@@ -1365,6 +1365,7 @@ test "help and rules explain matches and points" with scenarios {
     expect help.contains("\nmatch N ") and help.contains("\nscore ")
     rules = send("ann", "rules")
     expect ["round of a match", "1 point", "in the dark"].all(words => rules.contains(words))
+    expect rules.contains("as if they'd stayed")
   })
 }
 

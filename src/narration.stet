@@ -27,9 +27,10 @@ pub const rules = """
   can tell what the answer means. But the others will see what you lean on.
   In each round of a match, every player leads one game, and asks first in it.
   A deduction scores 1 point, plus 1 if it wins the game, plus 1 for each
-  listener in the dark: one who heard every answer before your choice, and still
-  had more than one door open. The listeners are the game's other players, and
-  one with no fact. Anything else scores 0. The highest total wins the match.
+  listener in the dark: one whose fact, with every answer before your choice,
+  leaves more than one door open. The listeners are one with no fact, and the
+  game's other players. Any who have left are judged as if they'd stayed.
+  Anything else scores 0. The highest total wins the match.
   If you leave, you keep your total, and can join again between games, but
   `start` skips your lead if it comes up while you're away.
   Between games, anybody can type `finish` to end the match on its totals so

@@ -1,14 +1,13 @@
 // What a finished game is worth to each player in a match.
 import ./evidence { settles_exit }
 import ./games { Record, Seat }
-import ./results { Judgment, Knowledge, Standing }
+import ./results { Judgment, Standing }
 
 pub data Score { name: Text, points: Size }
 
-// Whether somebody heard this many answers, and still couldn't tell which door leads out.
-fn is_in_the_dark(listener: Knowledge, heard: Size) -> Bool {
-  has_heard = heard < listener.open_doors.size
-  has_heard and not (listener.knew_after is some(needed) and needed <= heard)
+// Whether this many answers are too few to tell a listener which door leads out.
+fn is_in_the_dark(would_know_after: Size?, heard: Size) -> Bool {
+  not (would_know_after is some(needed) and needed <= heard)
 }
 
 fn earned(contender: Standing, judgment: Judgment) -> Size {
@@ -16,8 +15,8 @@ fn earned(contender: Standing, judgment: Judgment) -> Size {
   choice = contender.player.choice else panic("a deduction is a choice")
 
   // The contender knew by then, so this counts only the other players.
-  rivals = judgment.standings.count(one => is_in_the_dark(one.knowledge, choice.heard))
-  in_the_dark = rivals + Int(is_in_the_dark(judgment.eavesdropper, choice.heard))
+  rivals = judgment.standings.count(one => is_in_the_dark(one.would_know_after, choice.heard))
+  in_the_dark = rivals + Int(is_in_the_dark(judgment.eavesdropper.knew_after, choice.heard))
   1 + Int(results.has_won(contender, judgment.standings)) + in_the_dark
 }
 
@@ -73,13 +72,14 @@ pub proof fn everyone_gets_their_due(record: Record, seat: Seat) {
       and judgment.standings[seat].outcome == :deduced {
     heard = choice.heard
     seats = range_list(0, record.players.size)
-    prove is_in_the_dark(judgment.eavesdropper, heard) == not settles_exit(record.answers[..heard])
+    prove is_in_the_dark(judgment.eavesdropper.knew_after, heard)
+      == not settles_exit(record.answers[..heard])
     prove every other in 0..record.players.size {
-      is_in_the_dark(judgment.standings[other].knowledge, heard)
+      is_in_the_dark(judgment.standings[other].would_know_after, heard)
         == (other != seat and was_in_the_dark(record, other, heard))
     }
 
-    prove judgment.standings.count(one => is_in_the_dark(one.knowledge, heard))
+    prove judgment.standings.count(one => is_in_the_dark(one.would_know_after, heard))
       == seats.count(other => other != seat and was_in_the_dark(record, other, heard))
   }
 }
@@ -99,6 +99,48 @@ pub proof fn leaving_changes_no_points(one: Record, two: Record, seat: Seat) {
     these[seat].points == those[seat].points
   }
 
-  everyone_gets_their_due(one, seat)
-  everyone_gets_their_due(two, seat)
+  if results.judge(one) returns first and results.judge(two) returns second {
+    prove every at in 0..one.players.size {
+      is_judged_alike(first.standings[at], second.standings[at])
+    } by {
+      judged_alike(one, two, at)
+    }
+
+    prove results.has_won(first.standings[seat], first.standings)
+      == results.has_won(second.standings[seat], second.standings)
+    everyone_gets_their_due(one, seat)
+    everyone_gets_their_due(two, seat)
+    if one.players[seat].choice is some(choice) {
+      prove every other in 0..one.players.size {
+        results.evidence_of(one, other, choice.heard)
+          == results.evidence_of(two, other, choice.heard)
+      }
+
+      seats = range_list(0, one.players.size)
+      prove seats.count(other => other != seat and was_in_the_dark(one, other, choice.heard))
+        == seats.count(other => other != seat and was_in_the_dark(two, other, choice.heard))
+    }
+  }
+}
+
+// All that winning goes by is the same.
+spec fn is_judged_alike(one: Standing, two: Standing) -> Bool {
+  (one.outcome == :deduced) == (two.outcome == :deduced)
+    and one.player.choice == two.player.choice
+    and if one.outcome == :deduced { one.knowledge.knew_after == two.knowledge.knew_after }
+}
+
+proof fn judged_alike(one: Record, two: Record, seat: Seat) {
+  require one.secret == two.secret, one.answers == two.answers
+  require seat < one.players.size, seat < two.players.size
+  require one.players[seat].fact == two.players[seat].fact
+  require one.players[seat].choice == two.players[seat].choice
+  claim if results.standing(one, seat) returns first
+      and results.standing(two, seat) returns second {
+    is_judged_alike(first, second)
+  }
+
+  prove every heard in 0..=one.answers.size {
+    results.evidence_of(one, seat, heard) == results.evidence_of(two, seat, heard)
+  }
 }

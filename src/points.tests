@@ -51,12 +51,22 @@ test "a lucky guess scores nothing, and the guesser is still a listener" {
   expect game.points() == [5, 1, 0]
 }
 
-test "a player who left before an answer isn't in the dark" {
+test "a player who left before an answer is in the dark just when they would have been" {
   var game = new_game()
   game.leave(cy)
   game.deduce(ann, veiled_question)
   game.deduce(bob, open_question)
-  expect game.points() == [4, 1, 0]
+  expect game.points() == [5, 1, 0]
+}
+
+test "a player who left isn't in the dark if their own fact would have told them" {
+  var game = new_game()
+  game.leave(bob)
+  game.ask_in_words(ann, "a a says b says on day 1 e leads out")
+  game.ask_in_words(cy, veiled_question)
+  game.choose(ann, :elm)
+  game.choose(cy, :ash)
+  expect game.points() == [4, 0, 0]
 }
 
 test "a player who left after the last answer before the choice is in the dark" {

@@ -15,6 +15,7 @@ pub data Knowledge {
 pub type Standing {
   pub readonly player: Player,
   pub readonly knowledge: Knowledge,
+  pub readonly would_know_after: Size?,  // `knew_after`, had they stayed to hear every answer
   pub readonly outcome: Outcome,
 }
   // A player who deduced the exit chose, and knew by then.
@@ -53,6 +54,14 @@ fn knowledge_from(starting: [Clue], answers: [Clue]) -> Knowledge {
   Knowledge { knew_after: open_doors.find_where(doors => doors.size <= 1), open_doors }
 }
 
+// What the same person knew if they heard only this many of the answers.
+fn Knowledge.up_to(self, heard: Size) -> Knowledge {
+  Knowledge {
+    open_doors: copy @open_doors[..heard + 1],
+    knew_after: if @knew_after is some(needed) and needed <= heard { needed } else { none },
+  }
+}
+
 // What somebody with no fact could have learned just by listening.
 pub fn eavesdropper(record: Record) -> Knowledge {
   claim result.open_doors.size == record.answers.size + 1
@@ -75,6 +84,12 @@ pub fn standing(record: Record, seat: Seat) -> Standing {
   // A player is said to have known from the very answer that settled the exit for them.
   claim every heard in 0..=heard_in_all(record, seat) {
     (result.knowledge.knew_after is some(needed) and needed <= heard)
+      == settles_exit(evidence_of(record, seat, heard))
+  }
+
+  // What they would have known goes by every answer, even after they left.
+  claim every heard in 0..=record.answers.size {
+    (result.would_know_after is some(needed) and needed <= heard)
       == settles_exit(evidence_of(record, seat, heard))
   }
 
@@ -107,9 +122,10 @@ pub fn standing(record: Record, seat: Seat) -> Standing {
   // With two doors still open, the fact alone doesn't settle the exit.
   proof facts.leaves_every_door_open(player.fact, :ash)
   proof facts.leaves_every_door_open(player.fact, :elm)
-  heard = player.left_after else record.answers.size
-  knowledge = knowledge_from([player.fact.clue()], record.answers[..heard])
-  Standing { player, outcome: outcome_of(player, knowledge, record.secret.exit), knowledge }
+  if_stayed = knowledge_from([player.fact.clue()], record.answers)
+  knowledge = if_stayed.up_to(player.left_after else record.answers.size)
+  outcome = outcome_of(player, knowledge, record.secret.exit)
+  Standing { player, knowledge, would_know_after: if_stayed.knew_after, outcome }
 }
 
 // Every other connection waits while this runs, so call it once for a game.
