@@ -771,6 +771,16 @@ fn random_returning_action(model: Referee, edit rng: random.Rng) -> (Text, Actio
   random_finishing_action(model, edit rng)
 }
 
+// These players use up their turns, and some then let the last chance go by. They're quick to
+// choose as the next game begins, and in between they may try anything.
+fn random_tardy_action(model: Referee, edit rng: random.Rng) -> (Text, Action) {
+  anyone = referee.names[rng.below(referee.names.size)]
+  if rng.chance(0.1) { return (anyone, :choose(keeper_names[rng.below(5)])) }
+  if model.turn_began() is none { return random_returning_action(model, edit rng) }
+  asker = model.asker() else return (anyone, :log)
+  if rng.chance(0.15) { random_action(model, edit rng) } else { (asker, :pass) }
+}
+
 fn act(name: Str, action: Action, today: Int) -> Text {
   match action {
     :join => send(name, "join attic")
@@ -869,6 +879,11 @@ test "when matches are finished early, each is sent just what the referee expect
 test "when players step out between games, each is sent just what the referee expects" (seed: u32)
     with scenarios {
   play_against_referee(seed, steps: 150, dawdling: 0.05, random_returning_action)
+}
+
+test "when games run out of time, each is sent just what the referee expects" (seed: u32)
+    with scenarios {
+  play_against_referee(seed, steps: 150, dawdling: 0.3, random_tardy_action)
 }
 
 // In the next game, Elm leads out, and the facts are "On day 3, Cedar lies", "On day 1, Birch lies"

@@ -32,6 +32,7 @@ data Game {
   exchanges: List<Text> = [],
   answers: List<Report> = [],
   turn_began: MonotonicTime,
+  must_repeat: List<Text>,  // whose first choice may have been meant for the game before
 }
 
 fn Game.day(self) -> Int { @exchanges.size + 1 }
@@ -123,6 +124,7 @@ pub type Referee {
   pub readonly members: List<Text> = [],
   game: Game? = none,
   contest: Match? = none,
+  caught_out: List<Text> = [],  // who hadn't chosen when time ended the last game
   owed: Heard = Map(),
 }
 
@@ -256,6 +258,8 @@ pub fn Referee.time_out(edit self, heard: Heard) {
     @tell_all("{name} ran out of time.")
     @next_turn()
   } else {
+    game = @game else panic("no game")
+    @caught_out = @members.filter(name => game.seats[game.seat_of(name)].choice is none)
     @tell_all("Time is up.")
     @end(heard)
   }
@@ -294,7 +298,13 @@ fn Referee.deal(edit self, order: [Text], heard: Heard) {
   })
 
   for seat in seats { @tell(seat.name, "Only you know: {seat.fact}") }
-  @game = Game { turns_left: List.filled(seats.size, 4), seats, turn_began: Clock.monotonic() }
+  @game = Game {
+    turns_left: List.filled(seats.size, 4),
+    seats,
+    turn_began: Clock.monotonic(),
+    must_repeat: replace(edit @caught_out, []),
+  }
+
   @prompt_all()
 }
 
@@ -312,6 +322,11 @@ fn Referee.ask(edit self, name: Str, question: Question, heard: Heard) {
 
 fn Referee.choose(edit self, name: Str, door: Str, heard: Heard) {
   edit game = @game else panic("no game")
+  if game.must_repeat.has(name) and game.answers.is_empty() {
+    game.must_repeat.retain(other => other != name)
+    return @tell(name, "! Your last game ran out of time. To choose in this one, type it again.")
+  }
+
   game.seats[game.seat_of(name)].choice = (copy door, game.day())
   @tell(name, "You choose {door}'s door.")
   for other in @members.filter(member => member != name) {
@@ -323,7 +338,11 @@ fn Referee.choose(edit self, name: Str, door: Str, heard: Heard) {
 
 fn Referee.leave(edit self, name: Str, heard: Heard) {
   @members.retain(member => member != name)
-  if @members.is_empty() { @contest = none }
+  if @members.is_empty() {
+    @contest = none
+    @caught_out = []
+  }
+
   @tell_all("{name} has left.")
   edit game = @game else return
   game.seats[game.seat_of(name)].left_on = game.day()
