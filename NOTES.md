@@ -6,6 +6,9 @@
   who reads under about 6 KB a second can look just like one who has read nothing for a minute, and
   who has to be disconnected. They're treated alike. Keeping them would take a longer wait than a minute,
   or a limit on how fast anybody can join and leave.
+- Should a room that empties remember who ran out of time in its last game? The rule on late choices
+  holds "whatever they've typed between the games", but a room closes when its last member leaves. So
+  one that's opened under the same name has had no previous game, and a first `choose` stands there.
 
 ## Rules that must always hold
 1. Every answer follows the keepers' fixed cycles, through each level of nesting.
@@ -40,6 +43,9 @@
 - Cycles run backward too, so "yesterday" on day 1 is day 0, and any whole number is a day.
 - The others are told when a player chooses, but not what. That player has no more turns.
 - After the last turn, those who haven't chosen get one more turn's time to do so.
+- A player who left a game wasn't still to choose when its time ran out. One who was is known by name,
+  so is asked to choose again even after reconnecting, but only in that room's very next game. A pass or
+  a lost turn isn't an answer, and a `choose` that names no door isn't their first.
 - Leaving or disconnecting gives up the seat for the rest of that game. A choice that was already
   made still stands and scores, and the ending doesn't show later answers as that player's evidence.
   They count only toward a rival's points.

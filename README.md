@@ -51,6 +51,11 @@ time has run out, the server shows the secrets and when each player knew:
     after day 2   .BC..  .BC.E  ABCDE
     after day 3   ..C..  ..C..  ..C..
 
+A `choose` that just misses one game shouldn't be final in the next. So if you were still to choose when
+`Time is up.` ended the room's previous game, and your first `choose` in the new one comes before any
+question has been answered, you're asked to type it again. That happens once, costs nothing and doesn't
+stop the clock. After the first answer, a `choose` always stands. A room that empties forgets who was late.
+
 ## Matches
 `match N` begins a match of 1 to 5 rounds, or `match` one of 2. In each round, every player leads one
 game, and asks first in it. The first game begins at once, and each later one at anybody's `start`.
@@ -84,7 +89,11 @@ round, so that nobody loses their lead in it.
 - **Turns.** They go round the table four times. Only the player whose turn it is can ask or pass. A
   question uses one turn and one day, and the room addresses it, with its answer, to every member. A
   pass or a timeout uses just the turn. Choosing or leaving removes that player's turns, and no others.
-  A room never refuses a pass or a readable question on a player's own turn, or their first choice.
+  A room never refuses a pass or a readable question on a player's own turn, or a first choice that
+  isn't late.
+- **Late choices.** A room counts as late just those who were still to choose when its last game timed
+  out. Such a player's first choice, if no question has been answered, is refused to them alone, and
+  changes neither the game nor the clock. They're then no longer late, so their next one stands.
 - **Ending.** A game ends exactly when everyone has chosen or left, or the last chance times out. The
   room then addresses that game's ending to every member.
 - **Winning.** A choice is final. It counts as a deduction exactly when it's the exit and the evidence

@@ -168,6 +168,15 @@ pub fn Game.fact(self, seat: Seat) -> Fact { @record.players[seat].fact }
 
 pub fn Game.has_chosen(self, seat: Seat) -> Bool { @record.players[seat].choice is not none }
 
+// Returns the names of those who have neither chosen nor left.
+pub fn Game.still_to_choose(self) -> List<Text> {
+  claim result == @record.players.filter(player => is_playing(player)).map(player => player.name)
+
+  @record.players
+    .filter(player => player.choice is none and player.left_after is none)
+    .map(player => player.name)
+}
+
 // Returns each question so far with its answer, and who asked it.
 pub fn Game.history(self) -> List<(Seat, Clue)> {
   claim result.map(((asker, _)) => asker) == @askers

@@ -8,10 +8,12 @@ part of rooms
 
 type Reply = told(List<Message>) | refused(Text)
 
-// A match's totals may differ once the game is over, but not until then.
+// A match's totals, and who is late, may differ once the game is over, but not until then.
 spec fn look_alike(one: Room, two: Room, viewer: Str) -> Bool {
   one.members == two.members and one.turn_time == two.turn_time and match (one.game, two.game) {
-    (some(first), some(second)) => first.looks_like(second, viewer) and one.contest == two.contest
+    (some(first), some(second)) => first.looks_like(second, viewer)
+      and one.contest == two.contest
+      and one.late_players == two.late_players
     (none, none) => true
     else => false
   }
@@ -42,7 +44,8 @@ pub fn opening_tells_nothing(
   first_game: Game,
   second_game: Game,
 ) -> ProofOnly<Bool> fails nothing {
-  proved require look_alike(one, two, viewer), one.game is none, one.contest == two.contest
+  proved require look_alike(one, two, viewer), one.game is none
+  proved require one.contest == two.contest, one.late_players == two.late_players
   proved require first_game.looks_like(second_game, viewer), not first_game.is_over()
   claim result
 
@@ -137,6 +140,7 @@ pub fn choosing_tells_nothing(
   proved require look_alike(one, two, viewer), name != viewer or door == other_door
   claim result
 
+  spec is_late = one.game?.day() == 1 and one.late_players.has(name)
   first = reply_to(edit one, name, :choose(door))
   second = reply_to(edit two, name, :choose(other_door))
   prove (first is :told(_)) == (second is :told(_))
@@ -150,8 +154,8 @@ pub fn choosing_tells_nothing(
     these.size == those.size and every at in 0..these.size { these[at].to == those[at].to }
   }
 
-  // Each member is told of the choice, and then perhaps prompted.
-  spec count = one.members.size
+  // Each member is told of the choice, and then perhaps prompted. A late one is just sent back.
+  spec count = if is_late { 1 } else { one.members.size }
   prove if one.game is not none and first is :told(these) and second is :told(those) {
     every at in 0..count { these[at].to != viewer or these[at].text == those[at].text }
   }

@@ -25,6 +25,8 @@ pub type Room {
   game: Game? = none,
   contest: Match? = none,
   deadline: MonotonicTime? = none,  // when the game's current turn, or its last chance, ends
+  // Those who were still to choose when the last game ended, and haven't been told to choose again.
+  late_players: List<Text> = [],
 }
   // A turn gets its full time, counted from when it began, and nothing that happens during it adds
   // to that. `carry_on` finishes a change that another method began.
@@ -45,6 +47,10 @@ pub type Room {
   // A game under way is never swapped for another.
   claim every method {
     if (old self).game is some(before) and @game is some(after) { after.continues(before) }
+  }
+  // Who is late is settled as a game ends. Only a late player's own choice changes it after that.
+  claim every method except [play] {
+    if (old self).game is none or @game is not none { @late_players == (old self).late_players }
   }
   // During a match, the members are some of its players, in its order.
   claim if @contest is some(contest) {
@@ -88,6 +94,8 @@ pub table Refusal | message: Str {
 pub Refusal is Shown {
   fn text(self) -> Text { @message }
 }
+
+const late_refusal = "! Your last game ran out of time. To choose in this one, type it again."
 
 pub fn Room.new(turn_time: Duration) -> Room { Room { turn_time } }
 
@@ -156,6 +164,11 @@ pub fn Room.leave(edit self, name: Str) -> List<Message> {
   // If this ends the game, everyone is sent its ending.
   claim if (old self).game is not none and @game is none {
     last Room.carry_on returned told and result.ends_with(told)
+  }
+
+  // Nobody is then late.
+  claim if (old self).game is some(before) and not before.is_over() and @game is none {
+    @late_players.is_empty()
   }
 
   @members.retain(member => member != name)
@@ -368,6 +381,18 @@ pub fn Room.score(self) -> Text {
 }
 
 pub fn Room.play(edit self, name: Str, move: Move) -> List<Message> {
+  spec is_late = move is :choose(_) and (old @game)?.day() == 1 and (old @late_players).has(name)
+
+  // Before any answer, a late player's first choice is sent back to them alone, and costs nothing.
+  claim if is_late {
+    succeeds
+      and result == [Message { to: name, text: late_refusal }]
+      and @game == (old self).game
+      and @late_players == (old self).late_players.filter(other => other != name)
+  } else if @game is not none {
+    @late_players == (old self).late_players
+  }
+
   // Only the player whose turn it is can ask or pass.
   claim if succeeds and move is not :choose(_) {
     (old self).game is some(game) and game.asker() is some(seat) and game.name(seat) == name
@@ -385,8 +410,9 @@ pub fn Room.play(edit self, name: Str, move: Move) -> List<Message> {
       }
   }
 
-  // A move is refused only if it's out of turn, can't be read or is a second choice.
-  claim if (old self).game is some(before)
+  // Any other move is refused only if it's out of turn, can't be read or is a second choice.
+  claim if not is_late
+      and (old self).game is some(before)
       and not before.is_over()
       and before.names().find(name) is some(seat) {
     succeeds == match move {
@@ -400,6 +426,7 @@ pub fn Room.play(edit self, name: Str, move: Move) -> List<Message> {
   // was named, takes away just that player's turns, and ends the game only if nobody else is
   // playing.
   claim if succeeds
+      and not is_late
       and (old self).game is some(before)
       and before.names().find(name) is some(seat) {
     match move {
@@ -412,12 +439,20 @@ pub fn Room.play(edit self, name: Str, move: Move) -> List<Message> {
     }
   }
 
-  // If this ends the game, everyone is sent its ending.
+  // If this ends the game, everyone is sent its ending, and nobody is late.
   claim if succeeds and @game is none {
-    last Room.carry_on returned told and result.ends_with(told)
+    last Room.carry_on returned told and result.ends_with(told) and @late_players.is_empty()
   }
 
   edit game = @game else fail Refusal.no_game
+
+  // This choice may have been meant for the last game. Its refusal isn't a failure, since the hall
+  // would then undo the change that lets the next one stand.
+  if move is :choose(_) and game.day() == 1 and @late_players.has(name) {
+    @late_players.retain(other => other != name)
+    return [Message { to: name, text: late_refusal }]
+  }
+
   seat = seat_of(game, name)
   ends_turn = game.asker() == seat
   news = match move {
@@ -463,6 +498,11 @@ pub fn Room.time_out(edit self) -> List<Message> {
   // If this ends the game, everyone is sent its ending.
   claim if @game is none { last Room.carry_on returned told and result.ends_with(told) }
 
+  // Whoever was still to choose in it is then late.
+  claim if (old self).game is some(before) and @game is none {
+    @late_players == before.still_to_choose()
+  }
+
   edit game = @game else panic("only a room with a game has a deadline")
   news = if game.asker() is some(seat) {
     "{game.name(seat)} ran out of time."
@@ -499,6 +539,10 @@ fn Room.carry_on(edit self, is_new_turn: Bool) -> List<Message> {
     }
   }
 
+  claim if (old self).game is some(game) and game.is_over() {
+    @late_players == game.still_to_choose()
+  }
+
   // It's that game whose points count.
   claim if (old self).game?.reveal() is some(record) and (old self).contest is not none {
     last results.judge returned judgment and judgment == results.judge(record)
@@ -506,6 +550,7 @@ fn Room.carry_on(edit self, is_new_turn: Bool) -> List<Message> {
 
   game = @game else panic("a game is under way")
   if game.reveal() is some(record) {
+    @late_players = game.still_to_choose()
     @game = none
     @deadline = none
     before = @contest else return @tell_all(ending.text(record))
