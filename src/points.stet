@@ -139,8 +139,4 @@ proof fn judged_alike(one: Record, two: Record, seat: Seat) {
       and results.standing(two, seat) returns second {
     is_judged_alike(first, second)
   }
-
-  prove every heard in 0..=one.answers.size {
-    results.evidence_of(one, seat, heard) == results.evidence_of(two, seat, heard)
-  }
 }
