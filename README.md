@@ -54,7 +54,8 @@ time has run out, the server shows the secrets and when each player knew:
 A `choose` that just misses one game shouldn't be final in the next. So if you were still to choose when
 `Time is up.` ended the room's previous game, and your first `choose` in the new one comes before any
 question has been answered, you're asked to type it again. That happens once, costs nothing and doesn't
-stop the clock. After the first answer, a `choose` always stands. A room that empties forgets who was late.
+stop the clock. After any answer, your first `choose` stands at once. A room that empties forgets who
+was late.
 
 ## Matches
 `match N` begins a match of 1 to 5 rounds, or `match` one of 2. In each round, every player leads one
@@ -122,8 +123,8 @@ round, so that nobody loses their lead in it.
   exactly when over 64 KB of it would be waiting.
 
 The proofs stop where a room addresses a message to a player. Apart from the outbox's limit, they don't
-cover sending it. They're about calls that don't panic, and say nothing of how long a reply takes. The privacy proofs go method
-by method, in src/privacy.stet, so a new command needs one of its own.
+cover sending it. They're about calls that don't panic, and say nothing of how long a reply takes. The
+privacy proofs go method by method, in src/privacy.stet, so a new command needs one of its own.
 
 These are **only tested**:
 - Reading a typed command, and passing the question in it to the game.
@@ -132,6 +133,7 @@ These are **only tested**:
 - Putting the proved results into words: that facts, answers, the log, the ending and a match's lines
   show the right names, days, doors and points. That includes the order of the totals, who is marked as
   away, `finish`'s three lines, and what's sent when `start` ends a match.
+- That everyone has as many leads left just at a round's end, so that `finish` waits for one.
 - Delivering each message to the right connection, the list of rooms, and who is in which room. That
   includes that no two players have one name, and that a room that empties loses its match.
 - The timer that notices a deadline, and the limits on lines, silence and a minute without reading.
@@ -163,7 +165,7 @@ clues.
 | talk, timer, main | one connection, the turn clock, and the options |
 
 src/main.tests plays against the whole server on a simulated network, and the scripts in test/ try
-the largest games, matches and crowds on the built one. Random games and matches are checked line by
+the largest games, matches, crowds and floods on the built one. Random games and matches are checked line by
 line against a plain model that shares no code with the server: src/referee.tests predicts what each
 player is sent without knowing the secrets, and src/judge.tests works out the ending and the points
 by brute force.
