@@ -4,22 +4,12 @@ import random
 import shared_state
 import tasks
 import server/scenarios { checkpoint, close, send_sigterm, wait, write_bytes, write_bytes_until }
-import ./keepers { Keeper }
 import ./referee { Action, Heard, Question, Referee }
-
-fn with_server(scenario: fn()) {
-  scenarios.run(main, settings: ["--listen", "127.0.0.1:8090"], scenario)
+import ./scenes/fixed_games { fix_next_game, play_fixed_game, start_fixed_duel, start_fixed_match }
+import ./scenes/steps {
+  deal, find_exit, finish_game, gather, keeper_names, line_starting, open_question, receive, send,
+  share_a_win, sign_in, start_game, veiled_question, with_server, with_small_server,
 }
-
-// Sends a line on the named connection, which stays open, and returns what arrives within a second.
-fn send(connection: Str, line: Str) -> Text {
-  write_bytes(connection, "{line}\n", 1s).bytes().utf8_lossy()
-}
-
-fn receive(connection: Str) -> Text { write_bytes(connection, "", 1s).bytes().utf8_lossy() }
-
-// Connects a player, on a connection that has their name.
-fn sign_in(name: Str) { expect send(name, name).contains("Hello, {name}.") }
 
 test "a name is plain, and is held until its connection ends" with scenarios {
   with_server(() => {
@@ -89,16 +79,6 @@ test "a shutdown tells an idle player, and doesn't wait for them" with scenarios
   })
 }
 
-// Signs the players in and gathers them in a room, with nothing left for them to read.
-fn gather(room: Str, names: [Str]) {
-  for name in names {
-    sign_in(name)
-    expect send(name, "join {room}").contains("{name} is here.")
-  }
-
-  for name in names { _ = receive(name) }
-}
-
 test "a room tells its members who comes and goes, and closes when it's empty" with scenarios {
   with_server(() => {
     gather("attic", ["ann"])
@@ -134,22 +114,6 @@ test "a long list of rooms is cut short" with scenarios {
   with_server(() => {
     for i in 10..32 { gather("room{i}", ["player{i}"]) }
     expect send("player10", "rooms").ends_with("room29: player29\n...and 2 more.\n")
-  })
-}
-
-// Starts a game, and returns each player's fact.
-fn start_game(room: Str, names: [Str]) -> List<Text> {
-  gather(room, names)
-  deal(names)
-}
-
-// Starts a game among players who are in a room already, and returns each one's fact.
-fn deal(names: [Str]) -> List<Text> {
-  openings = names.map(name => if name == names[0] { send(name, "start") } else { receive(name) })
-  openings.map(opening => {
-    [line] = opening.lines().filter(line => line.starts_with("Only you know: "))
-      else panic("a player is told exactly one fact")
-    line.trim_prefix("Only you know: ")
   })
 }
 
@@ -235,8 +199,6 @@ test "when everyone acts at once, one game starts, and all hear the same story" 
   })
 }
 
-const keeper_names = ["Ash", "Birch", "Cedar", "Dogwood", "Elm"]
-
 // Reads off a game's ending whether a keeper lied on a day, as a player would.
 fn lied(ending: Str, keeper: Str, day: Int) -> Bool {
   cycles = ending.cut_text("The cycles were: ").1 else panic("no cycles")
@@ -292,13 +254,6 @@ test "the answers and facts that players heard agree with the secrets shown at t
   })
 }
 
-// Everyone guesses, which ends the game. Returns its ending.
-fn finish_game(names: [Str]) -> Text {
-  replies = names.map(name => send(name, "choose ash"))
-  for name in names { _ = receive(name) }
-  replies[names.size - 1]
-}
-
 test "game after game, each player reads a true fact that's theirs alone" with scenarios {
   with_server(() => {
     names = ["a", "b", "c", "d", "e"]
@@ -320,10 +275,6 @@ test "game after game, each player reads a true fact that's theirs alone" with s
       expect dealt.any(fact => fact.contains(wording))
     }
   })
-}
-
-fn line_starting(text: Str, start: Str) -> Text {
-  text.lines().first_where(line => line.starts_with(start)) else panic("no `{start}` in {text}")
 }
 
 test "game after game, the exit, the cycles and the facts are drawn afresh" with scenarios {
@@ -507,23 +458,6 @@ test "wherever a line pauses, the player hears the game, and the line gets one r
     expect write_bytes("bob", line[pause..], 1s).bytes() == reply
     expect send("bob", "log").starts_with("Only you know")
   })
-}
-
-// A simulated server has no memory limit to fill, so this one is told how many players to admit.
-// The test provides its hall.
-fn with_small_server(places: Int, scenario: fn()) {
-  scenarios.run(() => {
-    _ = listener.serve(
-      "127.0.0.1",
-      scenarios.port,
-      listener.Options { ..talk.options, max_connections: places },
-      _ => {},
-      connection => talk.handle_connection(edit connection),
-      talk.send_goodbye,
-      background: timer.run,
-    )
-    0
-  }, scenario)
 }
 
 fn expect_to_be_turned_away() {
@@ -886,40 +820,6 @@ test "when games run out of time, each is sent just what the referee expects" (s
   play_against_referee(seed, steps: 150, dawdling: 0.3, random_tardy_action)
 }
 
-// In the next game, Elm leads out, and the facts are "On day 3, Cedar lies", "On day 1, Birch lies"
-// and "On day 2, Dogwood tells the truth", or for one player, just the first of those.
-fn fix_next_game(player_count: Int) {
-  Random.bytes.answer_next(copy u64(if player_count == 1 { 72 } else { 18159 }).le_bytes()[..])
-  Random.below.answer_next(Int(Keeper.elm))
-  Random.below.answer_next(1 + 8 * 0 + 64 * 4 + 512 * 2 + 4096 * 3)  // TL, LT, TTL, LTT and TLT
-}
-
-const veiled_question = "ask a a says c says on day 3 e leads out"
-const open_question = "ask a a says e leads out"
-
-// ann, bob and cy begin a match of one round, with nothing left for them to read.
-fn start_fixed_match() {
-  gather("attic", ["ann", "bob", "cy"])
-  fix_next_game(3)
-  opening = "A match of 1 round begins: ann, bob, cy.\nRound 1 of 1, led by ann.\n"
-    + "A new game begins. Order of turns: ann, bob, cy.\n"
-    + "Each turn has a limit of 180s. Type `rules` for how to ask.\nOnly you know: "
-  expect send("bob", "match 1").starts_with("{opening}On day 1, Birch lies.\n")
-  expect receive("ann").starts_with("{opening}On day 3, Cedar lies.\n")
-  expect receive("cy").starts_with("{opening}On day 2, Dogwood tells the truth.\n")
-}
-
-// ann scores 5, bob 1 and cy 0.
-fn play_fixed_game() {
-  start_fixed_match()
-  expect send("ann", "{veiled_question}\nchoose elm").contains("Ash says NO.")
-  expect send("bob", "{open_question}\nchoose elm").contains("Ash says YES.")
-  last_lines = "\nann wins!\nPoints: ann 5, bob 1, cy 0.\nTotals: ann 5, bob 1, cy 0.\n"
-    + "Type `start` for the next game.\n"
-  expect send("cy", "choose ash").ends_with(last_lines)
-  for name in ["ann", "bob"] { expect receive(name).ends_with(last_lines) }
-}
-
 test "a match's game ends with points and totals, and the next waits for a start" with scenarios {
   with_server(() => {
     play_fixed_game()
@@ -939,13 +839,6 @@ test "a player who disconnects after choosing still scores, and is marked as awa
     expect send("cy", "choose ash")
       .contains("\nPoints: ann 5, bob 1, cy 0.\nTotals: ann 5 (away), bob 1, cy 0.\n")
   })
-}
-
-// ann leads, and her fact is "On day 3, Cedar lies." Elm's door leads out.
-fn start_fixed_duel() {
-  gather("attic", ["ann", "bob"])
-  fix_next_game(2)
-  expect send("ann", "match 1").contains("Only you know: On day 3, Cedar lies.\n")
 }
 
 test "a rival who is in the dark is worth a point, whether they stay or leave" with scenarios {
@@ -978,24 +871,6 @@ test "a rival who left isn't in the dark if they would have known" with scenario
     expect ending.contains("\nPoints: ann 2, bob 0.\n")
     expect ending.contains("\nbob never had enough evidence, and didn't choose.\n")
   })
-}
-
-// The players ask open questions in turn until one door is left. Returns that door.
-fn find_exit(order: [Str]) -> Text {
-  for day, door in keeper_names[..4] {
-    reply = send(order[day % order.size], "ask a a says {door} leads out")
-    for name in order { _ = receive(name) }
-    if reply.contains("Ash says YES.") { return door }
-  }
-
-  "Elm"
-}
-
-// ann and bob find the exit, and then both choose it.
-fn share_a_win(order: [Str]) -> Text {
-  exit = find_exit(order)
-  _ = send("bob", "choose {exit}")
-  send("ann", "choose {exit}")
 }
 
 test "a match has two rounds unless it's told otherwise, and a tie shares it" with scenarios {
