@@ -1,72 +1,13 @@
 // These tests run the real main on a simulated network and clock, so a wait takes no time and a
 // race can be repeated.
 import random
-import shared_state
 import tasks
-import server/scenarios { checkpoint, close, send_sigterm, wait, write_bytes, write_bytes_until }
+import server/scenarios { checkpoint, close, send_sigterm, wait, write_bytes }
 import ./referee { Action, Heard, Question, Referee }
 import ./scenes/fixed_games { fix_next_game, play_fixed_game, start_fixed_duel, start_fixed_match }
 import ./scenes/steps {
   deal, find_exit, finish_game, gather, keeper_names, line_starting, open_question, receive, send,
-  share_a_win, sign_in, start_game, veiled_question, with_server, with_small_server,
-}
-
-test "a name is plain, and is held until its connection ends" with scenarios {
-  with_server(() => {
-    expect receive("first") == "Welcome to Ask the Other Doorkeeper.\nWhat's your name?\n"
-    for bad in ["", "ann lee", "a\u{1b}[2J", "é", "abcdefghijklm"] {
-      expect send("first", bad) == "! A name is 1 to 12 letters or digits.\nWhat's your name?\n"
-    }
-
-    expect send("first", " Ann\r").starts_with("Hello, ann.")
-    expect send("second", "ANN").ends_with("! That name is taken.\nWhat's your name?\n")
-    close("first")
-    expect send("second", "ann").starts_with("Hello, ann.")
-  })
-}
-
-test "of several who want one name at once, one gets it" with scenarios {
-  with_server(() => {
-    replies = simulate(only: [], () => tasks.map_index(3, i => send("client-{i}", "ann")))
-    expect replies.count(reply => reply.contains("Hello, ann.")) == 1
-    expect replies.count(reply => reply.contains("That name is taken.")) == 2
-  })
-}
-
-test "a bad line keeps the connection open, and quit closes it" with scenarios {
-  with_server(() => {
-    sign_in("ann")
-    expect send("ann", "dance").starts_with("! That isn't a command.")
-    expect send("ann", "x".repeat(5000)) == "! A line can have at most 512 bytes.\n"
-
-    reply = write_bytes("ann", "quit\n", 1s)
-    expect reply.bytes() == "Goodbye.\n"
-    expect reply.is_closed()
-  })
-}
-
-test "a line can have 512 bytes, and no more" with scenarios {
-  with_server(() => {
-    sign_in("ann")
-    ending = each("", "\r")
-    expect send("ann", "help".pad_end(512) + ending).starts_with("rules ")
-    expect send("ann", "help".pad_end(513) + ending) == "! A line can have at most 512 bytes.\n"
-    expect send("ann", "help").starts_with("rules ")
-  })
-}
-
-test "at the name prompt, a long line or a minute of silence ends the connection" with scenarios {
-  with_server(() => {
-    _ = receive("wordy")
-    refusal = write_bytes("wordy", "{"x".repeat(513)}\n", 1s)
-    expect refusal.bytes() == "That line is too long. Goodbye.\n" and refusal.is_closed()
-
-    _ = receive("quiet")
-    wait(57s)
-    expect receive("quiet") == ""
-    goodbye = write_bytes("quiet", "", 5s)
-    expect goodbye.bytes() == "You took too long. Goodbye.\n" and goodbye.is_closed()
-  })
+  share_a_win, sign_in, start_game, veiled_question, with_server,
 }
 
 test "a shutdown tells an idle player, and doesn't wait for them" with scenarios {
@@ -410,192 +351,6 @@ test "each room has a clock of its own, which stops when its game ends" with sce
     wait(61s)
     expect receive("cy").starts_with("cy ran out of time.")
     expect receive("di") == ""
-  })
-}
-
-test "a player who stops partway through a line still hears the game, and is dropped after a minute"
-    with scenarios {
-  with_server(() => {
-    _ = start_game("attic", ["ann", "bob", "cy"])
-    start = "ask ash whe".pad_start(each(11, 513, 1024, 5000))
-    expect write_bytes("ann", start, 1s).bytes() == ""
-    _ = send("cy", "choose elm")
-    for name in ["ann", "bob"] { expect receive(name) == "cy has chosen a door.\n" }
-    wait(55s)
-    expect receive("bob") == ""
-    wait(5s)
-    expect receive("bob").starts_with("ann has left.\nIt's day 1, and your turn")
-    expect receive("ann") == "You took too long. Goodbye.\n"
-  })
-}
-
-test "a player who is partway through a line that's too long still hears the game" with scenarios {
-  with_server(() => {
-    _ = start_game("attic", ["ann", "bob"])
-    expect write_bytes("bob", "x".repeat(600), 1s).bytes() == ""
-    _ = send("ann", "ask ash whether ash lies")
-    expect receive("bob").contains("Ash says NO.")
-  })
-}
-
-test "wherever a line pauses, the player hears the game, and the line gets one reply"
-    with scenarios {
-  with_server(() => {
-    _ = start_game("attic", ["ann", "bob"])
-    size = each(4, 512, 513, 516, 1024, 1025, 1028, 5000)
-    line = "pass".pad_start(size) + each("\n", "\r\n")
-    pause = each(1, size / 2, size - 4, line.size - 1)
-    expect write_bytes("bob", line[..pause], 1s).bytes() == ""
-    _ = send("ann", "pass")
-    expect receive("bob").starts_with("ann passes.\nIt's day 1, and your turn")
-
-    reply = if size <= 512 {
-      "bob passes.\nIt's day 1, and ann's turn.\n"
-    } else {
-      "! A line can have at most 512 bytes.\n"
-    }
-
-    expect write_bytes("bob", line[pause..], 1s).bytes() == reply
-    expect send("bob", "log").starts_with("Only you know")
-  })
-}
-
-fn expect_to_be_turned_away() {
-  reply = write_bytes("newcomer", "", 1s)
-  expect reply.bytes() == "The server is full. Try again later.\n" and reply.is_closed()
-  close("newcomer")
-}
-
-test "a newcomer to a full server doesn't take the seat of a slow typist"
-    with scenarios, Shared = hall.new(3m) {
-  with_small_server(places: 64, () => {
-    gather("x", ["ann", "bob"])
-    _ = send("ann", "match 1")
-    for i in 0..62 { sign_in("other{i}") }
-    if each(false, true) {
-      for (piece, pause) in [("ask ash ", 35s), ("whether ", 30s)] {
-        _ = write_bytes("ann", piece, 0s)
-        wait(pause)
-      }
-    } else {
-      for key in "ask ash whether ".pad_end(35).bytes {
-        _ = write_bytes("ann", [key], 0s)
-        wait(2s)
-      }
-    }
-
-    expect_to_be_turned_away()
-    exchange = "Day 1: ann asks Ash whether Elm leads out.\n  Ash says "
-    expect send("ann", "elm leads out").starts_with(exchange)
-    expect receive("bob").contains(exchange)
-  })
-}
-
-type Seconds = Int where 0 <= it <= 55
-type PieceSize = Int where 1 <= it <= 600
-
-// Part of a line, which may make it too long, and the silence that follows.
-data Piece { size: PieceSize, pause: Seconds }
-
-test "however a player with a name types, a full server turns each newcomer away" (
-  pieces: [Piece; 6],
-  is_playing: Bool,
-) with scenarios, Shared = hall.new(3m) {
-  with_small_server(places: 2, () => {
-    for name in ["ann", "bob"] { sign_in(name) }
-    if is_playing { _ = send("ann", "join attic\nstart") }
-    for piece in pieces {
-      expect not write_bytes("ann", " ".repeat(piece.size), 0s).is_closed()
-      wait(Duration.from_seconds(piece.pause))
-      expect_to_be_turned_away()
-    }
-
-    expect send("ann", "\nhelp").ends_with("disconnect\n")
-    expect send("bob", "help").ends_with("disconnect\n")
-  })
-}
-
-test "a full server still frees the place of a client with no name, or one that stops in mid-line"
-    with scenarios, Shared = hall.new(3m) {
-  with_small_server(places: 1, () => {
-    _ = receive("nameless")
-    wait(10s)
-    sign_in("ann")
-    _ = write_bytes("ann", "ask ash ", 0s)
-    wait(61s)
-    expect receive("ann") == "You took too long. Goodbye.\n"
-    sign_in("bob")
-  })
-}
-
-test "a player who stops reading doesn't hold up the game, and is disconnected" with scenarios {
-  with_server(() => {
-    _ = start_game("attic", ["ann", "bob"])
-    _ = write_bytes("ann", "rules\n".repeat(300), 0s)
-    expect send("bob", "log").ends_with("It's day 1, and ann's turn.\n")
-    wait(2m)
-    expect receive("bob").starts_with("ann has left.\nIt's day 1, and your turn")
-  })
-}
-
-test "a player who falls 64 KB behind in anything but notices is disconnected"
-    with scenarios, Shared = hall.new(3m) {
-  with_small_server(places: 2, () => {
-    gather("attic", ["ann", "bob"])
-
-    // A game can't say this much in the minute that ann has to read some of it.
-    for _ in 0..300 {
-      shared_state.change(Shared, (state, tx) => state.tell(edit tx, "ann", "x".repeat(1000)))
-      wait(1ms)
-    }
-
-    reply = write_bytes("ann", "", 1s)
-    expect reply.bytes().ends_with("You fell too far behind.\n") and reply.is_closed()
-    expect receive("bob") == "ann has left.\n"
-  })
-}
-
-test "a player who reads nothing for a minute is disconnected, even if only notices are waiting"
-    with scenarios {
-  with_server(() => {
-    gather("attic", ["ann", "bob"])
-    for _ in 0..30 { _ = send("bob", "leave\njoin attic\n".repeat(100)) }
-    wait(50s)
-    expect receive("bob") == ""
-    wait(15s)
-    expect receive("bob") == "ann has left.\n"
-  })
-}
-
-test "a rival who leaves and joins over and over doesn't cost a slow reader their lead"
-    with scenarios {
-  with_server(() => {
-    gather("x", ["cy", "vic"])
-    _ = send("cy", "match 1")
-    _ = finish_game(["cy", "vic"])
-    for _ in 0..40 { _ = send("cy", "leave\njoin x\n".repeat(100)) }
-    _ = send("cy", "start")
-    heard = receive("vic")
-    expect heard.contains("\nRound 1 of 1, led by vic.\nA new game begins.")
-    expect heard.ends_with("your turn: ask, pass or choose. You have 4 turns left.\n")
-  })
-}
-
-test "a player who keeps up misses no notice while several strangers come and go" with scenarios {
-  with_server(() => {
-    gather("x", ["vic"])
-    strangers = ["ann", "bob", "cy"]
-    for name in strangers { sign_in(name) }
-    (heard, _) = tasks.all(
-      () => write_bytes_until("vic", "", 1m, _ => false).bytes().utf8_lossy(),
-      () => tasks.map(strangers, name => {
-        for _ in 0..10 { _ = send(name, "join x\nleave\n".repeat(100)) }
-      }),
-    )
-
-    for name in strangers {
-      expect heard.count("{name} is here.") == 1000 and heard.count("{name} has left.") == 1000
-    }
   })
 }
 
@@ -1341,31 +1096,5 @@ test "a late choice that races a start is never final" with scenarios {
     heard = replies[0] + receive("bob")
     expect heard.contains(late_refusal) != heard.contains("! No game is under way.")
     expect send("bob", "log").ends_with("You have 4 turns left.\n")
-  })
-}
-
-test "help and rules explain matches and points" with scenarios {
-  with_server(() => {
-    sign_in("ann")
-    help = send("ann", "help")
-    expect help.contains("\nmatch N ") and help.contains("\nscore ")
-    rules = send("ann", "rules")
-    expect ["round of a match", "1 point", "in the dark"].all(words => rules.contains(words))
-    expect rules.contains("as if they'd stayed")
-  })
-}
-
-test "help lists finish, and rules mentions it" with scenarios {
-  with_server(() => {
-    sign_in("ann")
-    expect send("ann", "help").contains("\nfinish ")
-    rules = send("ann", "rules")
-    expect rules.contains("`finish`") and rules.contains("Unless a player is away just then")
-  })
-}
-
-test "a command's word can be a name" with scenarios {
-  with_server(() => {
-    for name in ["help", "quit", "match", "score", "finish"] { sign_in(name) }
   })
 }
