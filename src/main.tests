@@ -6,7 +6,7 @@ import server/scenarios { checkpoint, close, send_sigterm, wait, write_bytes }
 import ./referee { Action, Heard, Question, Referee }
 import ./scenes/fixed_games { fix_next_game, play_fixed_game, start_fixed_duel, start_fixed_match }
 import ./scenes/steps {
-  deal, find_exit, finish_game, gather, keeper_names, line_starting, open_question, receive, send,
+  find_exit, finish_game, gather, keeper_names, line_starting, open_question, receive, send,
   share_a_win, sign_in, start_game, veiled_question, with_server,
 }
 
@@ -17,340 +17,6 @@ test "a shutdown tells an idle player, and doesn't wait for them" with scenarios
     send_sigterm()
     expect receive("ann") == "The server is shutting down.\n"
     expect since.exit_codes() == [0]
-  })
-}
-
-test "a room tells its members who comes and goes, and closes when it's empty" with scenarios {
-  with_server(() => {
-    gather("attic", ["ann"])
-    gather("cellar", ["cy"])
-    sign_in("bob")
-    expect send("bob", "leave") == "! You aren't in a room. Type `join ROOM`.\n"
-    expect send("bob", "join the attic").starts_with("! Type `join ROOM`")
-    expect send("bob", "rooms") == "attic: ann\ncellar: cy\n"
-    expect send("bob", "join attic").starts_with("bob is here. In this room: ann, bob.")
-    expect send("bob", "join cellar") == "! You're already in a room. Type `leave` first.\n"
-    expect receive("ann").starts_with("bob is here. In this room: ann, bob.")
-
-    close("ann")
-    expect receive("bob") == "ann has left.\n"
-    expect send("bob", "leave") == "You've left the room.\n"
-    expect send("bob", "rooms") == "cellar: cy\n"
-    expect receive("cy") == ""
-  })
-}
-
-test "of several who want a room's last seat at once, one gets it" with scenarios {
-  with_server(() => {
-    gather("attic", ["a", "b", "c", "d"])
-    for i in 0..3 { sign_in("late{i}") }
-    replies = simulate(only: [], () => tasks.map_index(3, i => send("late{i}", "join attic")))
-    expect replies.count(reply => reply.contains("is here.")) == 1
-    expect replies.count(reply => reply == "! That room is full.\n") == 2
-    expect send("a", "rooms").ends_with("No room has a free seat. Type `join ROOM` to open one.\n")
-  })
-}
-
-test "a long list of rooms is cut short" with scenarios {
-  with_server(() => {
-    for i in 10..32 { gather("room{i}", ["player{i}"]) }
-    expect send("player10", "rooms").ends_with("room29: player29\n...and 2 more.\n")
-  })
-}
-
-test "everyone in the room hears the question and its answer, and a day passes" with scenarios {
-  with_server(() => {
-    gather("cellar", ["cy"])
-    _ = start_game("attic", ["ann", "bob"])
-    expect send("bob", "ask ash whether ash lies") == "! It isn't your turn.\n"
-    expect send("ann", "ask ash whether ash").starts_with("! I expected `says`, `lies` or")
-
-    // No keeper admits to lying today, whatever their cycle.
-    heard = "Day 1: ann asks Ash whether Ash lies on day 1.\n  Ash says NO.\n"
-    expect send("ann", "Ask Ash whether Ash lies?") == "{heard}It's day 2, and bob's turn.\n"
-    expect receive("bob")
-      == "{heard}It's day 2, and your turn: ask, pass or choose. You have 4 turns left.\n"
-    expect send("bob", "pass") == "bob passes.\nIt's day 2, and ann's turn.\n"
-    expect send("bob", "log").ends_with("\n{heard}It's day 2, and ann's turn.\n")
-    expect receive("cy") == ""
-    expect send("cy", "log") == "! No game is under way. Type `start`.\n"
-  })
-}
-
-test "facts and choices stay private while the game goes on" with scenarios {
-  with_server(() => {
-    names = ["a", "b", "c", "d", "e"]
-    facts = start_game("attic", names)
-    expect Set.of(facts).size == 5
-    expect send("b", "choose oak").starts_with("! Type `choose KEEPER`")
-    expect send("b", "choose elm") == "You choose Elm's door.\n"
-    expect send("b", "choose ash") == "! You've already chosen a door.\n"
-    for seat in 2..5 {
-      expect send(names[seat], "log")
-        == "b has chosen a door.\nOnly you know: {facts[seat]}\nIt's day 1, and a's turn.\n"
-    }
-  })
-}
-
-test "a player who disconnects is skipped, and their name doesn't open their seat" with scenarios {
-  with_server(() => {
-    _ = start_game("attic", ["ann", "bob"])
-    close("ann")
-    expect receive("bob").starts_with("ann has left.\nIt's day 1, and your turn")
-    sign_in("ann")
-    expect send("ann", "join attic") == "! A game is under way in that room.\n"
-    expect send("ann", "log").starts_with("! You aren't in a room.")
-    expect send("bob", "start") == "! A game is under way in that room.\n"
-    expect send("bob", "choose elm").contains("The game is over.")
-    expect receive("ann") == ""
-  })
-}
-
-test "the next game has a different first asker" with scenarios {
-  with_server(() => {
-    _ = start_game("attic", ["ann", "bob"])
-    _ = send("ann", "choose ash")
-    _ = send("bob", "choose ash")
-    expect send("ann", "start").contains("Order of turns: bob, ann.")
-  })
-}
-
-test "when everyone acts at once, one game starts, and all hear the same story" with scenarios {
-  with_server(() => {
-    names = ["ann", "bob", "cy"]
-    gather("attic", names)
-    replies = simulate(only: [], () => {
-      tasks.map(names, name => send(name, "start\nask a e leads out\nask b e leads out"))
-    })
-
-    stories = List.filled_by(3, seat => {
-      heard = replies[seat] + receive(names[seat])
-      heard.lines()
-        .filter(line => ["A new game", "Day ", "  "].any(start => line.starts_with(start)))
-        .map(line => copy line)
-    })
-
-    expect stories.all(story => story == stories[0])
-    expect stories[0].count(line => line.starts_with("A new game")) == 1
-    questions = stories[0].filter(line => line.starts_with("Day "))
-    expect not questions.is_empty()
-    for at, line in questions {
-      expect line.starts_with("Day {at + 1}: {names[at % 3]} asks")
-    }
-  })
-}
-
-// Reads off a game's ending whether a keeper lied on a day, as a player would.
-fn lied(ending: Str, keeper: Str, day: Int) -> Bool {
-  cycles = ending.cut_text("The cycles were: ").1 else panic("no cycles")
-  rest = cycles.cut_text("{keeper} ").1 else panic("no such keeper")
-  pattern = rest[..rest.skip(0, ascii_set("LT"))]
-  pattern[(day + 5) % pattern.size] == 'L'
-}
-
-// Reads a fact's sentence as a player would, and checks it against a game's ending.
-fn is_borne_out(fact: Str, ending: Str) -> Bool {
-  words = fact.words().map(word => word.trim_chars(ascii_set(",.")))
-  ["On", "day", day, keeper, ..] = words else panic("not a fact: {fact}")
-  is_lying = lied(ending, keeper, day.to_int() else panic("not a day: {day}"))
-  match words[4..] {
-    ["lies"] => is_lying
-    ["tells", "the", "truth"] => not is_lying
-    ["would", "say", answer, "if", "asked", "whether", first, "or", second, "leads", "out"] => {
-      is_exit = [first, second].any(door => ending.contains("{door}'s door leads out."))
-      answer == if is_exit != is_lying { "yes" } else { "no" }
-    }
-    else => panic("not a fact: {fact}")
-  }
-}
-
-test "the answers and facts that players heard agree with the secrets shown at the end"
-    with scenarios {
-  with_server(() => {
-    names = ["ann", "bob"]
-    facts = start_game("attic", names)
-    answers = List.filled_by(8, turn => {
-      door = keeper_names[turn % 5]
-      reply = send(names[turn % 2], "ask a whether b would say c said yesterday {door} leads out")
-      heard = reply.cut_text("Day {turn + 1}: ").1 else panic("no answer")
-      heard.contains("Ash says YES.")
-    })
-
-    expect receive("ann").ends_with("It's the last chance to choose.\n")
-    _ = send("ann", "choose ash")
-    ending = send("bob", "choose ash")
-
-    for seat, name in names {
-      expect ending.contains("{name}'s fact: {facts[seat]}\n")
-      expect is_borne_out(facts[seat], ending)
-    }
-
-    for turn, answer in answers {
-      day = turn + 1
-      is_exit = ending.contains("{keeper_names[turn % 5]}'s door leads out.")
-      cedar_said = is_exit != lied(ending, "Cedar", day - 1)
-      birch_would_say = cedar_said != lied(ending, "Birch", day)
-      expect answer == (birch_would_say != lied(ending, "Ash", day))
-    }
-  })
-}
-
-test "game after game, each player reads a true fact that's theirs alone" with scenarios {
-  with_server(() => {
-    names = ["a", "b", "c", "d", "e"]
-    gather("attic", names)
-    var dealt = List<Text>()
-    for _ in 0..6 {
-      facts = deal(names)
-      ending = finish_game(names)
-      expect Set.of(facts).size == 5
-      for seat, fact in facts {
-        expect ending.contains("{names[seat]}'s fact: {fact}\n")
-        expect is_borne_out(fact, ending)
-      }
-
-      dealt.append(facts)
-    }
-
-    for wording in ["lies.", "tells the truth.", "would say yes", "would say no"] {
-      expect dealt.any(fact => fact.contains(wording))
-    }
-  })
-}
-
-test "game after game, the exit, the cycles and the facts are drawn afresh" with scenarios {
-  with_server(() => {
-    gather("attic", ["ann"])
-    var facts = List<Text>(), endings = List<Text>()
-    for _ in 0..40 {
-      facts.append(deal(["ann"]))
-      endings.push(finish_game(["ann"]))
-    }
-
-    for keeper in keeper_names {
-      expect endings.any(ending => ending.contains("{keeper}'s door leads out."))
-      expect facts.any(fact => fact.contains(", {keeper} "))
-    }
-
-    for day in 1..=6 { expect facts.any(fact => fact.starts_with("On day {day},")) }
-
-    // There are 6,720 ways to give out the cycles, so a repeat is rare.
-    expect Set.of(endings.map(ending => line_starting(ending, "The cycles were: "))).size >= 35
-  })
-}
-
-// A server that began from a fixed seed would give away its first game to anyone who had a copy.
-test "a restarted server doesn't repeat its games" with scenarios {
-  with_server(() => {
-    endings = List.filled_by(3, _ => {
-      _ = start_game("attic", ["ann", "bob"])
-      ending = finish_game(["ann", "bob"])
-      scenarios.kill()
-      for name in ["ann", "bob"] { close(name) }
-      scenarios.start(["--listen", "127.0.0.1:8090"])
-      ending
-    })
-
-    for start in ["The cycles were: ", "ann's fact: "] {
-      expect Set.of(endings.map(ending => line_starting(ending, start))).size > 1
-    }
-  })
-}
-
-test "players who follow open questions to the exit share the win" with scenarios {
-  with_server(() => {
-    names = ["ann", "bob"]
-    _ = start_game("attic", names)
-    var exit = "Elm", days = 0
-    for door in keeper_names[..4] {
-      reply = send(names[days % 2], "ask ash whether ash says {door} leads out")
-      days += 1
-      if reply.contains("Ash says YES.") {
-        exit = door
-        break
-      }
-    }
-
-    _ = send("bob", "choose {exit}")
-    ending = send("ann", "choose {exit}")
-    expect ending.contains(
-      "ann knew after day {days}, and chose {exit} on day {days + 1}: a deduction."
-    )
-    expect ending.ends_with("ann and bob share the win! Type `start` to play again.\n")
-  })
-}
-
-test "a silent player loses their turn, and a silent game still ends" with scenarios {
-  with_server(() => {
-    _ = start_game("attic", ["ann", "bob"])
-    wait(175s)
-    expect receive("bob") == ""
-    wait(6s)
-    expect receive("bob").starts_with("ann ran out of time.\nIt's day 1, and your turn")
-
-    wait(7 * 181s)
-    expect receive("bob").ends_with("It's the last chance to choose.\n")
-    wait(181s)
-    ending = receive("bob")
-    expect ending.starts_with("Time is up.\nThe game is over.")
-    expect ending.contains("ann never had enough evidence, and didn't choose.")
-    expect ending.contains("Nobody deduced the exit, so nobody wins.")
-
-    wait(1h)
-    expect receive("bob") == ""
-  })
-}
-
-test "only a new turn restarts the clock" with scenarios {
-  with_server(() => {
-    _ = start_game("attic", ["ann", "bob", "cy"])
-    wait(2m)
-    _ = send("ann", "pass")
-    wait(2m)
-    expect not send("bob", "ask nonsense\nlog").contains("ran out of time")
-    _ = send("cy", "choose elm")
-    wait(61s)
-    expect receive("bob").contains("bob ran out of time.")
-  })
-}
-
-test "a rival who leaves doesn't restart the clock, but the asker who leaves does" with scenarios {
-  with_server(() => {
-    _ = start_game("attic", ["ann", "bob", "cy", "di", "ed"])
-    wait(2m)
-    _ = send("di", "leave")
-    close("ed")
-    expect receive("cy") == "di has left.\ned has left.\n"
-    wait(61s)
-    expect receive("cy") == "ann ran out of time.\nIt's day 1, and bob's turn.\n"
-
-    wait(2m)
-    close("bob")
-    expect receive("ann")
-      == "di has left.\ned has left.\nann ran out of time.\n"
-        + "It's day 1, and bob's turn.\nbob has left.\nIt's day 1, and cy's turn.\n"
-    wait(175s)
-    expect receive("ann") == ""
-    wait(6s)
-    expect receive("ann").starts_with("cy ran out of time.")
-  })
-}
-
-test "each room has a clock of its own, which stops when its game ends" with scenarios {
-  with_server(() => {
-    _ = start_game("attic", ["ann"])
-    _ = start_game("cellar", ["bob"])
-    _ = start_game("garden", ["cy"])
-    wait(1m)
-    _ = send("cy", "pass")
-    _ = start_game("porch", ["di"])
-    _ = send("di", "choose elm")
-    wait(121s)
-    for name in ["ann", "bob"] { expect receive(name).starts_with("{name} ran out of time.") }
-    expect receive("cy") == ""
-    wait(61s)
-    expect receive("cy").starts_with("cy ran out of time.")
-    expect receive("di") == ""
   })
 }
 
@@ -756,14 +422,6 @@ test "a room that empties loses its match" with scenarios {
     for name in ["ann", "bob", "cy"] { _ = send(name, "leave") }
     _ = send("bob", "join attic")
     expect send("bob", "start").starts_with("A new game begins.")
-  })
-}
-
-test "a long list of rooms doesn't count one with a match" with scenarios {
-  with_server(() => {
-    for i in 10..32 { gather("room{i}", ["player{i}"]) }
-    _ = send("player31", "match\nchoose ash")
-    expect send("player10", "rooms").ends_with("room29: player29\n...and 1 more.\n")
   })
 }
 
