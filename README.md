@@ -164,7 +164,7 @@ clues.
 | privacy | the proofs that a room gives nothing away |
 | talk, timer, main | one connection, the turn clock, and the options |
 
-src/main.tests plays against the whole server on a simulated network, and the scripts in test/ try
+src/scenes/ plays against the whole server on a simulated network, and the scripts in test/ try
 the largest games, matches, crowds and floods on the built one. Random games and matches are checked line by
 line against a plain model that shares no code with the server: src/referee.tests predicts what each
 player is sent without knowing the secrets, and src/judge.tests works out the ending and the points
