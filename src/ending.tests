@@ -1,20 +1,11 @@
-import random
-import ./games { Game }
-import ./grammar
-
-fn Game.ask_in_words(edit self, seat: Size, words: Str) {
-  question = grammar.parse_question(words, @day())
-  _ = @ask(seat, question.keeper, question.inner)
-}
+import ./samples { ask_in_words, game_of }
 
 test "the reveal shows the secrets, each player's evidence day by day, and the winner" {
-  var rng = random.new(1)
-  secret = Arrangement { cycles: [:lt, :tl, :ltt, :tlt, :ttl], exit: :elm }
-  var game = Game.new(secret, ["ann", "bob", "cy", "di"], edit rng)
+  var game = game_of(["ann", "bob", "cy", "di"])
   game.choose(3, :elm)
-  game.ask_in_words(0, "a a says b or e leads out")
+  ask_in_words(edit game, 0, "a a says b or e leads out")
   game.leave(2)
-  game.ask_in_words(1, "a a says e leads out")
+  ask_in_words(edit game, 1, "a a says e leads out")
   game.choose(0, :ash)
   game.choose(1, :elm)
 
@@ -42,10 +33,8 @@ test "the reveal shows the secrets, each player's evidence day by day, and the w
 }
 
 test "three winners are listed as in a sentence" {
-  var rng = random.new(1)
-  secret = Arrangement { cycles: [:lt, :tl, :ltt, :tlt, :ttl], exit: :elm }
-  var game = Game.new(secret, ["ann", "bob", "cy"], edit rng)
-  game.ask_in_words(0, "a a says e leads out")
+  var game = game_of(["ann", "bob", "cy"])
+  ask_in_words(edit game, 0, "a a says e leads out")
   for seat in 0..3 { game.choose(seat, :elm) }
   expect text(game.reveal() else panic("the game is over"))
     .contains("ann, bob and cy share the win!")

@@ -1,11 +1,6 @@
+import ./samples { game_of }
+
 // Ash lies on odd days, and Elm's door leads out.
-const secret = Arrangement { cycles: [:lt, :tl, :ltt, :tlt, :ttl], exit: :elm }
-
-fn game_of(names: [Text]) -> Game {
-  var rng = random.new(1)
-  Game.new(secret, names, edit rng)
-}
-
 fn Game.ask_ash_about_elm(edit self, seat: Seat) -> Bool {
   @ask(seat, :ash, Statement { speakers: [], topic: :leads_out([:elm]) }).is_true
 }

@@ -1,8 +1,8 @@
 import random
 import ./games { Game }
-import ./grammar
 import ./keepers { Arrangement }
 import ./narration
+import ./samples { ask_in_words }
 
 const secret = Arrangement { cycles: [:tl, :lt, :ttl, :ltt, :tlt], exit: :elm }
 const ann = 0
@@ -21,17 +21,12 @@ fn new_game() -> Game {
   game
 }
 
-fn Game.ask_in_words(edit self, seat: Size, words: Str) {
-  question = grammar.parse_question(words, @day())
-  _ = @ask(seat, question.keeper, question.inner)
-}
-
 fn Game.points(self) -> List<Size> {
   scores(results.judge(@reveal() else panic("the game isn't over"))).map(score => score.points)
 }
 
 fn Game.deduce(edit self, seat: Size, question: Str) {
-  @ask_in_words(seat, question)
+  ask_in_words(edit self, seat, question)
   @choose(seat, :elm)
 }
 
@@ -62,8 +57,8 @@ test "a player who left before an answer is in the dark just when they would hav
 test "a player who left isn't in the dark if their own fact would have told them" {
   var game = new_game()
   game.leave(bob)
-  game.ask_in_words(ann, "a a says b says on day 1 e leads out")
-  game.ask_in_words(cy, veiled_question)
+  ask_in_words(edit game, ann, "a a says b says on day 1 e leads out")
+  ask_in_words(edit game, cy, veiled_question)
   game.choose(ann, :elm)
   game.choose(cy, :ash)
   expect game.points() == [4, 0, 0]
@@ -71,7 +66,7 @@ test "a player who left isn't in the dark if their own fact would have told them
 
 test "a player who left after the last answer before the choice is in the dark" {
   var game = new_game()
-  game.ask_in_words(ann, veiled_question)
+  ask_in_words(edit game, ann, veiled_question)
   game.leave(cy)
   game.choose(ann, :elm)
   game.deduce(bob, open_question)
@@ -89,7 +84,7 @@ test "a choice still scores after its player leaves" {
 
 test "listeners are judged as of the choice, and not of when the player knew" {
   var game = new_game()
-  game.ask_in_words(ann, veiled_question)
+  ask_in_words(edit game, ann, veiled_question)
   game.deduce(bob, open_question)
   game.choose(ann, :elm)
   game.choose(cy, :ash)

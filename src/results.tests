@@ -1,15 +1,13 @@
 import random
 import ./games { Game }
-import ./keepers { Arrangement }
+import ./samples
 import ./statements { Speaker, Statement }
-
-const secret = Arrangement { cycles: [:lt, :tl, :ltt, :tlt, :ttl], exit: :elm }
 
 // Both players are dealt a fact of the plain kind, that a keeper lies or doesn't on some day.
 fn new_game() -> Game {
   var rng = random.new(1)
   loop {
-    game = Game.new(secret, ["ann", "bob"], edit rng)
+    game = Game.new(samples.secret, ["ann", "bob"], edit rng)
     if game.fact(0).subject == :habit and game.fact(1).subject == :habit { return game }
   }
 }

@@ -1,10 +1,8 @@
-// Ash lies on days 1, 3, 5…, Birch on days 2, 4, 6… and Cedar on days 1, 4, 7…
-const example = Arrangement { cycles: [:lt, :tl, :ltt, :tlt, :ttl], exit: :elm }
+import ./samples
 
 fn answer(speakers: [(Keeper, Int)], take topic: Topic) -> Bool {
-  Statement { speakers: speakers.map(((keeper, day)) => Speaker { keeper, day }), topic }.holds_in(
-    example
-  )
+  nesting = speakers.map(((keeper, day)) => Speaker { keeper, day })
+  Statement { speakers: nesting, topic }.holds_in(samples.secret)
 }
 
 test "a keeper's answer depends on the day" {
