@@ -1,10 +1,9 @@
 import random
+import ./fixed_deal
 import ./games { Game }
-import ./keepers { Arrangement }
 import ./narration
 import ./samples { ask_in_words }
 
-const secret = Arrangement { cycles: [:tl, :lt, :ttl, :ltt, :tlt], exit: :elm }
 const ann = 0
 const bob = 1
 const cy = 2
@@ -14,10 +13,9 @@ const veiled_question = "a a says c says on day 3 e leads out"
 const open_question = "a a says e leads out"
 
 fn new_game() -> Game {
-  var rng = random.new(18159)
-  game = Game.new(secret, ["ann", "bob", "cy"], edit rng)
-  expect List.filled_by(3, seat => narration.fact(game.fact(seat)))
-    == ["On day 3, Cedar lies.", "On day 1, Birch lies.", "On day 2, Dogwood tells the truth."]
+  var rng = random.new(fixed_deal.seed)
+  game = Game.new(fixed_deal.secret, ["ann", "bob", "cy"], edit rng)
+  expect List.filled_by(3, seat => narration.fact(game.fact(seat))) == fixed_deal.wordings
   game
 }
 

@@ -36,7 +36,7 @@ test "a match needs 1 to 5 rounds, and a room with nothing under way" with scena
 test "one player can play a match alone" with scenarios {
   with_server(() => {
     gather("attic", ["ann"])
-    fix_next_game(1)
+    fix_next_game()
     expect send("ann", "match 1").contains("Only you know: On day 3, Cedar lies.\n")
     expect send("ann", "{veiled_question}\nchoose elm")
       .ends_with("\nann wins!\nPoints: ann 3.\nTotals: ann 3.\nann wins the match!\n")
