@@ -19,28 +19,36 @@ type Action =
 
 data Step { who: u8, action: Action }
 
-fn line_for(action: Action) -> Str? {
-  match action {
-    :join_attic => "join attic"
-    :join_cellar => "join cellar"
-    :leave => "leave"
-    :start => "start"
-    :start_match => "match 1"
-    :finish => "finish"
-    :score => "score"
-    :ask => "ask ash whether birch said yesterday elm leads out"
-    :pass => "pass"
-    :choose => "choose elm"
-    :log => "log"
-    :wait | :reconnect => none
-  }
-}
+fn Step.name(self) -> Str { names[@who % 3] }
 
 // As in the server, a refused command leaves the hall as it was.
 fn Hall.type_line(edit self, name: Str, line: Str) {
   var draft = copy self, tx = Tx.for_test()
   draft.run(edit tx, name, commands.parse(line)) catch _ { return }
   self = draft
+}
+
+fn Hall.carry_out(edit self, step: Step) {
+  name = step.name()
+  var tx = Tx.for_test()
+  match step.action {
+    :join_attic => @type_line(name, "join attic")
+    :join_cellar => @type_line(name, "join cellar")
+    :leave => @type_line(name, "leave")
+    :start => @type_line(name, "start")
+    :start_match => @type_line(name, "match 1")
+    :finish => @type_line(name, "finish")
+    :score => @type_line(name, "score")
+    :ask => @type_line(name, "ask ash whether birch said yesterday elm leads out")
+    :pass => @type_line(name, "pass")
+    :choose => @type_line(name, "choose elm")
+    :log => @type_line(name, "log")
+    :wait => @time_out(edit tx, "attic", Clock.monotonic() + 1m)
+    :reconnect => {
+      @depart(edit tx, name)
+      expect @arrive(name)
+    }
+  }
 }
 
 // Everyone is in the attic, and a game has begun.
@@ -58,14 +66,7 @@ fn busy_hall() -> Hall {
 test "whatever players do, rooms and guests agree, and nothing is left behind" (steps: List<Step>) {
   var hall = busy_hall(), tx = Tx.for_test()
   for step in steps {
-    name = names[step.who % 3]
-    if line_for(step.action) is some(line) { hall.type_line(name, line) }
-    if step.action == :wait { hall.time_out(edit tx, "attic", Clock.monotonic() + 1m) }
-    if step.action == :reconnect {
-      hall.depart(edit tx, name)
-      expect hall.arrive(name)
-    }
-
+    hall.carry_out(step)
     for guest in names {
       rooms_with_guest = hall.rooms.keys_where((_, room) => room.members.has(guest))
       expect rooms_with_guest.size <= 1 and rooms_with_guest.first() == hall.guests.at(guest).room
@@ -113,13 +114,13 @@ fn Readers.catch_up(edit self, name: Str) {
   @heard.get_or_insert(name, "").add(outbox.text)
 }
 
-// As in the server, a player's own outbox is taken before each of their lines.
-fn Readers.type_line(edit self, name: Str, line: Str) {
+// As in the server, a player's own output is taken before each thing that they do.
+fn Readers.carry_out(edit self, step: Step) {
   for reader in names {
-    if @keep_up or reader == name { @catch_up(reader) }
+    if @keep_up or (reader == step.name() and step.action != :wait) { @catch_up(reader) }
   }
 
-  @hall.type_line(name, line)
+  @hall.carry_out(step)
 }
 
 // Before the step, the visitor leaves and joins this many times, if a game doesn't keep them out.
@@ -127,19 +128,20 @@ data Flood { visitor: u8, visits: Visits, then: Step }
 type Visits = Int where 0 <= it <= 1000
 
 fn heard_after(floods: [Flood], keep_up: Bool) -> List<List<Text>> {
-  var readers = Readers { hall: Hall { turn_time: 1m }, keep_up }, tx = Tx.for_test()
+  var readers = Readers { hall: Hall { turn_time: 1m }, keep_up }
   for name in names { _ = readers.hall.arrive(name) }
-  for name in names { readers.type_line(name, "join attic") }
+  for who in 0..3 {
+    readers.carry_out(Step { who: u8(who), action: :join_attic })
+  }
+
   with Random = FakeRandom.new() {
     for Flood { visitor, visits, then } in floods {
       for _ in 0..visits {
-        for line in ["leave", "join attic"] { readers.type_line(names[visitor % 3], line) }
+        readers.carry_out(Step { who: visitor, action: :leave })
+        readers.carry_out(Step { who: visitor, action: :join_attic })
       }
 
-      if line_for(then.action) is some(line) { readers.type_line(names[then.who % 3], line) }
-      if then.action == :wait {
-        readers.hall.time_out(edit tx, "attic", Clock.monotonic() + 1m)
-      }
+      readers.carry_out(then)
     }
   }
 

@@ -9,13 +9,17 @@ import ./steps {
 
 const mid_round_refusal = "! Not everyone has led a game in this round yet. Type `start`.\n"
 
-// ann and bob begin a match of two rounds, and she wins its first game.
-fn let_ann_lead_and_win() {
-  gather("x", ["ann", "bob"])
+// The players begin a match of two rounds. ann, who comes first, wins its first game, and the
+// others choose a wrong door.
+fn let_ann_lead_and_win(names: [Str] = ["ann", "bob"]) {
+  gather("x", names)
   _ = send("ann", "match 2")
-  exit = find_exit(["ann", "bob"])
+  exit = find_exit(names)
   _ = send("ann", "choose {exit}")
-  _ = send("bob", "choose {if exit == "Ash" { "Elm" } else { "Ash" }}")
+  for name in names[1..] {
+    _ = send(name, "choose {if exit == "Ash" { "Elm" } else { "Ash" }}")
+  }
+
   _ = receive("ann")
 }
 
@@ -53,14 +57,7 @@ test "one player can finish a match, and the next begins from nothing" with scen
 test "a player who is away can win a match that's finished, and isn't told" with scenarios {
   with_server(() => {
     names = ["ann", "bob", "cy"]
-    gather("attic", names)
-    _ = send("ann", "match 2")
-    exit = find_exit(names)
-    _ = send("ann", "choose {exit}")
-    for name in names[1..] {
-      _ = send(name, "choose {if exit == "Ash" { "Elm" } else { "Ash" }}")
-    }
-
+    let_ann_lead_and_win(names)
     _ = send("ann", "leave")
     for name in names { _ = receive(name) }
     lines = "cy finishes the match.\nTotals: ann 2 (away), bob 0, cy 0.\nann wins the match!\n"

@@ -1,7 +1,7 @@
 // Taking turns, choosing and winning in a single game.
 import tasks
 import server/scenarios { close }
-import ./steps { gather, keeper_names, receive, send, sign_in, start_game, with_server }
+import ./steps { find_exit, gather, keeper_names, receive, send, sign_in, start_game, with_server }
 
 test "everyone in the room hears the question and its answer, and a day passes" with scenarios {
   with_server(() => {
@@ -89,16 +89,10 @@ test "players who follow open questions to the exit share the win" with scenario
   with_server(() => {
     names = ["ann", "bob"]
     _ = start_game("attic", names)
-    var exit = "Elm", days = 0
-    for door in keeper_names[..4] {
-      reply = send(names[days % 2], "ask ash whether ash says {door} leads out")
-      days += 1
-      if reply.contains("Ash says YES.") {
-        exit = door
-        break
-      }
-    }
+    exit = find_exit(names)
 
+    // They ask about each door in order, and need no question for the last.
+    days = min(1 + (keeper_names.find(exit) else panic("{exit} isn't a keeper")), 4)
     _ = send("bob", "choose {exit}")
     ending = send("ann", "choose {exit}")
     expect ending.contains(

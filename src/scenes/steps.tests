@@ -77,7 +77,7 @@ pub fn finish_game(names: [Str]) -> Text {
 // The players ask open questions in turn until one door is left. Returns that door.
 pub fn find_exit(order: [Str]) -> Text {
   for day, door in keeper_names[..4] {
-    reply = send(order[day % order.size], "ask a a says {door} leads out")
+    reply = send(order[day % order.size], "ask ash whether ash says {door} leads out")
     for name in order { _ = receive(name) }
     if reply.contains("Ash says YES.") { return door }
   }
