@@ -1,11 +1,33 @@
 // Random games and matches, in which each player has to be sent just what the referee expects.
+// Each test, at the end of the file, lists the habits that its players have.
 import random
 import server/scenarios { close, wait, write_bytes }
 import ../referee { Action, Heard, Question, Referee }
 import ./steps { keeper_names, send, sign_in, with_server }
 
+// Who does what.
+type Move = (Text, Action)
+
+// For each move, the habits in the list that applies are tried in order until one suggests a move.
+data Habits {
+  between_games: List<fn(Referee, edit random.Rng) -> Move?>,
+  during_games: List<fn(Referee, edit random.Rng) -> Move?>,
+}
+
+fn Habits.next_move(self, model: Referee, edit rng: random.Rng) -> Move {
+  for habit in if model.turn_began() is none { @between_games } else { @during_games } {
+    if habit(model, edit rng) is some(move) { return move }
+  }
+
+  panic("the last habit in a list always suggests a move")
+}
+
+fn random_name(edit rng: random.Rng) -> Text { referee.names[rng.below(referee.names.size)] }
+
+fn random_keeper(edit rng: random.Rng) -> Text { keeper_names[rng.below(5)] }
+
 fn random_question(today: Int, edit rng: random.Rng) -> Question {
-  keeper = keeper_names[rng.below(5)]
+  keeper = random_keeper(edit rng)
   doors = rng.sample(keeper_names, rng.below(4)).map(door => copy door)
   var speakers = List<(Text, Int)>()
 
@@ -14,24 +36,35 @@ fn random_question(today: Int, edit rng: random.Rng) -> Question {
     speakers.push((keeper, today))
   } else {
     for _ in 0..rng.below(5) {
-      speakers.push((keeper_names[rng.below(5)], today + rng.between(-3, 3)))
+      speakers.push((random_keeper(edit rng), today + rng.between(-3, 3)))
     }
   }
 
   if doors.is_empty() {
-    speakers.push((keeper_names[rng.below(5)], today + rng.between(-3, 3)))
+    speakers.push((random_keeper(edit rng), today + rng.between(-3, 3)))
   }
 
   Question { keeper, speakers, doors }
 }
 
-// Mostly this keeps a game going, but anybody may try anything at any time.
-fn random_action(model: Referee, edit rng: random.Rng) -> (Text, Action) {
-  anyone = referee.names[rng.below(referee.names.size)]
-  if model.turn_began() is none and rng.chance(0.8) {
-    return (anyone, if model.members.has(anyone) and rng.chance(0.5) { :start } else { :join })
-  }
+// Mostly, somebody joins the room or starts a game.
+fn start_games(model: Referee, edit rng: random.Rng) -> Move? {
+  if not rng.chance(0.8) { return none }
+  anyone = random_name(edit rng)
+  (anyone, if model.members.has(anyone) and rng.chance(0.5) { :start } else { :join })
+}
 
+// Somebody joins the room, or starts a match or its next game. A match waits for three players.
+fn start_matches(model: Referee, edit rng: random.Rng) -> Move? {
+  anyone = random_name(edit rng)
+  if not model.members.has(anyone) { return (anyone, :join) }
+  if model.has_match() { return (anyone, :start) }
+  (anyone, if model.members.size < 3 { :score } else { :start_match(rng.between(1, 2)) })
+}
+
+// Mostly this keeps a game going, but anybody may try any of a game's commands at any time.
+fn try_anything(model: Referee, edit rng: random.Rng) -> Move? {
+  anyone = random_name(edit rng)
   asker = if rng.chance(0.8) { model.asker() else anyone } else { anyone }
   match rng.below(30) {
     0 => (anyone, :join)
@@ -39,34 +72,23 @@ fn random_action(model: Referee, edit rng: random.Rng) -> (Text, Action) {
     2 => (anyone, :leave)
     3 => (anyone, :reconnect)
     4..=7 => (anyone, :log)
-    8 => (anyone, :choose(keeper_names[rng.below(5)]))
-    9..=11 => (anyone, :choose(model.evident_exit() else keeper_names[rng.below(5)]))
+    8 => (anyone, :choose(random_keeper(edit rng)))
+    9..=11 => (anyone, :choose(model.evident_exit() else random_keeper(edit rng)))
     12..=14 => (asker, :pass)
     else => (asker, :ask(random_question(model.day(), edit rng)))
   }
 }
 
-// These players are quick to find the exit and choose it, so that whole matches are played and
+// The players are quick to find the exit and choose it, so that whole matches are played and
 // scored. Some of their questions go through their own facts.
-fn random_match_action(model: Referee, edit rng: random.Rng) -> (Text, Action) {
-  anyone = referee.names[rng.below(referee.names.size)]
-  if rng.chance(0.15) {
-    odd: List<Action> = [:join, :leave, :reconnect, :score, :score, :start, :start_match(5)]
-    return (anyone, odd[rng.below(odd.size)])
-  }
-
-  if model.turn_began() is none {
-    if not model.members.has(anyone) { return (anyone, :join) }
-    if model.has_match() { return (anyone, :start) }
-    return (anyone, if model.members.size < 3 { :score } else { :start_match(rng.between(1, 2)) })
-  }
-
+fn play_to_win(model: Referee, edit rng: random.Rng) -> Move? {
+  anyone = random_name(edit rng)
   asker = model.asker() else return (anyone, :choose(model.exit_known_to(anyone) else "Elm"))
   for name in [anyone, asker] {
     if model.exit_known_to(name) is some(door) and rng.chance(0.7) { return (name, :choose(door)) }
   }
 
-  if rng.chance(0.1) { return (asker, :choose(keeper_names[rng.below(5)])) }
+  if rng.chance(0.1) { return (asker, :choose(random_keeper(edit rng))) }
   var speakers: List<(Text, Int)> = [("Ash", model.day())]
   if rng.chance(0.5) {
     speakers.push(model.subject_of_fact(asker) else panic("no fact"))
@@ -76,39 +98,40 @@ fn random_match_action(model: Referee, edit rng: random.Rng) -> (Text, Action) {
   (asker, :ask(Question { keeper: "Ash", speakers, doors }))
 }
 
-// The same players, who now and then try to finish, and often do so between a match's games.
-fn random_finishing_action(model: Referee, edit rng: random.Rng) -> (Text, Action) {
-  is_between_games = model.has_match() and model.turn_began() is none
-  if rng.chance(if is_between_games { 0.4 } else { 0.05 }) {
-    return (referee.names[rng.below(referee.names.size)], :finish)
-  }
-
-  random_match_action(model, edit rng)
+// Now and then, somebody comes, goes or types a match's command, whether or not it fits.
+fn interrupt(_model: Referee, edit rng: random.Rng) -> Move? {
+  if not rng.chance(0.15) { return none }
+  odd: List<Action> = [:join, :leave, :reconnect, :score, :score, :start, :start_match(5)]
+  (random_name(edit rng), odd[rng.below(odd.size)])
 }
 
-// The same again, but between games they often step out, and mostly come straight back.
-fn random_returning_action(model: Referee, edit rng: random.Rng) -> (Text, Action) {
-  if model.turn_began() is not none { return random_match_action(model, edit rng) }
+// Somebody types `finish`: often between a match's games, and seldom at any other time.
+fn try_to_finish(model: Referee, edit rng: random.Rng) -> Move? {
+  is_between_games = model.has_match() and model.turn_began() is none
+  if not rng.chance(if is_between_games { 0.4 } else { 0.05 }) { return none }
+  (random_name(edit rng), :finish)
+}
+
+// The players often step out, and mostly come straight back.
+fn step_out(model: Referee, edit rng: random.Rng) -> Move? {
   for name in referee.names {
     if not model.members.has(name) and rng.chance(0.8) { return (name, :join) }
   }
 
-  if rng.chance(0.3) {
-    anyone = referee.names[rng.below(referee.names.size)]
-    return (anyone, if rng.chance(0.5) { :leave } else { :reconnect })
-  }
-
-  random_finishing_action(model, edit rng)
+  if not rng.chance(0.3) { return none }
+  (random_name(edit rng), if rng.chance(0.5) { :leave } else { :reconnect })
 }
 
-// These players use up their turns, and some then let the last chance go by. They're quick to
-// choose as the next game begins, and in between they may try anything.
-fn random_tardy_action(model: Referee, edit rng: random.Rng) -> (Text, Action) {
-  anyone = referee.names[rng.below(referee.names.size)]
-  if rng.chance(0.1) { return (anyone, :choose(keeper_names[rng.below(5)])) }
-  if model.turn_began() is none { return random_returning_action(model, edit rng) }
-  asker = model.asker() else return (anyone, :log)
-  if rng.chance(0.15) { random_action(model, edit rng) } else { (asker, :pass) }
+// Now and then, somebody chooses with no evidence, perhaps just as a game begins.
+fn choose_blindly(_model: Referee, edit rng: random.Rng) -> Move? {
+  if not rng.chance(0.1) { return none }
+  (random_name(edit rng), :choose(random_keeper(edit rng)))
+}
+
+// The players mostly pass, and then let the last chance go by.
+fn stall(model: Referee, edit rng: random.Rng) -> Move? {
+  asker = model.asker() else return (random_name(edit rng), :log)
+  if rng.chance(0.85) { (asker, :pass) } else { none }
 }
 
 fn act(name: Str, action: Action, today: Int) -> Text {
@@ -166,12 +189,8 @@ fn dawdle(edit model: Referee) -> Heard {
   heard
 }
 
-fn play_against_referee(
-  seed: u32,
-  steps: Int,
-  dawdling: F64,
-  next_action: fn(Referee, edit random.Rng) -> (Text, Action),
-) {
+// `dawdling` is the share of the steps in which time passes, and nobody moves.
+fn play_against_referee(seed: u32, habits: Habits, steps: Int, dawdling: F64) {
   with_server(() => {
     var rng = random.new(seed), model = Referee()
     for name in referee.names { sign_in(name) }
@@ -182,7 +201,7 @@ fn play_against_referee(
         continue
       }
 
-      (name, action) = next_action(model, edit rng)
+      (name, action) = habits.next_move(model, edit rng)
       reply = act(name, action, model.day())
       var heard = hear_all()
       heard[name] = reply + heard[name]
@@ -194,24 +213,46 @@ fn play_against_referee(
 
 test "whatever players do, each is sent just what the referee expects, on time" (seed: u32)
     with scenarios {
-  play_against_referee(seed, steps: 80, dawdling: 0.2, random_action)
+  habits = Habits { between_games: [start_games, try_anything], during_games: [try_anything] }
+
+  play_against_referee(seed, habits, steps: 80, dawdling: 0.2)
 }
 
 test "in matches too, each is sent just what the referee expects" (seed: u32) with scenarios {
-  play_against_referee(seed, steps: 150, dawdling: 0.05, random_match_action)
+  habits = Habits {
+    between_games: [interrupt, start_matches],
+    during_games: [interrupt, play_to_win],
+  }
+
+  play_against_referee(seed, habits, steps: 150, dawdling: 0.05)
 }
 
 test "when matches are finished early, each is sent just what the referee expects" (seed: u32)
     with scenarios {
-  play_against_referee(seed, steps: 150, dawdling: 0.05, random_finishing_action)
+  habits = Habits {
+    between_games: [try_to_finish, interrupt, start_matches],
+    during_games: [try_to_finish, interrupt, play_to_win],
+  }
+
+  play_against_referee(seed, habits, steps: 150, dawdling: 0.05)
 }
 
 test "when players step out between games, each is sent just what the referee expects" (seed: u32)
     with scenarios {
-  play_against_referee(seed, steps: 150, dawdling: 0.05, random_returning_action)
+  habits = Habits {
+    between_games: [step_out, try_to_finish, interrupt, start_matches],
+    during_games: [interrupt, play_to_win],
+  }
+
+  play_against_referee(seed, habits, steps: 150, dawdling: 0.05)
 }
 
 test "when games run out of time, each is sent just what the referee expects" (seed: u32)
     with scenarios {
-  play_against_referee(seed, steps: 150, dawdling: 0.3, random_tardy_action)
+  habits = Habits {
+    between_games: [choose_blindly, step_out, try_to_finish, interrupt, start_matches],
+    during_games: [choose_blindly, stall, try_anything],
+  }
+
+  play_against_referee(seed, habits, steps: 150, dawdling: 0.3)
 }
