@@ -99,7 +99,7 @@ test "a player who stops reading is dropped, and their outbox stays bounded" {
   expect not hall.take_outbox("bob").is_last
 }
 
-fn without_notices(text: Str) -> List<Text> {
+pub fn without_notices(text: Str) -> List<Text> {
   text.lines()
     .filter(line => not line.contains(" is here. ") and not line.ends_with(" has left."))
     .map(line => copy line)

@@ -2,9 +2,26 @@
 import shared_state
 import tasks
 import server/scenarios { wait, write_bytes, write_bytes_until }
-import ../hall { Shared }
+import ../hall { Shared, without_notices }
+import ../main
+import ./fixed_games { fix_next_game }
 import ./steps {
-  finish_game, gather, receive, send, sign_in, start_game, with_server, with_small_server,
+  finish_game, gather, open_question, receive, send, sign_in, start_game, with_server,
+  with_small_server,
+}
+
+// This makes about 300 KB of notices. That's more than the network and an outbox hold together.
+const visits_per_flood = 4000
+
+fn flood_room_x(name: Str) {
+  for _ in 0..visits_per_flood / 100 { _ = send(name, "leave\njoin x\n".repeat(100)) }
+}
+
+// Listens on the named connection until `wanted` arrives.
+fn listen_for(connection: Str, wanted: Str) {
+  expect write_bytes_until(connection, "", 20s, reply => reply.bytes().contains(wanted))
+    .bytes()
+    .contains(wanted)
 }
 
 test "a player who stops reading doesn't hold up the game, and is disconnected" with scenarios {
@@ -52,11 +69,70 @@ test "a rival who leaves and joins over and over doesn't cost a slow reader thei
     gather("x", ["cy", "vic"])
     _ = send("cy", "match 1")
     _ = finish_game(["cy", "vic"])
-    for _ in 0..40 { _ = send("cy", "leave\njoin x\n".repeat(100)) }
+    flood_room_x("cy")
     _ = send("cy", "start")
     heard = receive("vic")
     expect heard.contains("\nRound 1 of 1, led by vic.\nA new game begins.")
     expect heard.ends_with("your turn: ask, pass or choose. You have 4 turns left.\n")
+  })
+}
+
+test "a player whose notices are being dropped still gets every line of a game" with scenarios {
+  // The turns are short, so that the whole game fits in the minute that vic has to read something.
+  scenarios.run(main.main, settings: ["--listen", "127.0.0.1:8090", "--turn-time", "5s"], () => {
+    gather("x", ["vic", "ann"])
+    flood_room_x("ann")
+    fix_next_game()
+    _ = send("ann", "start")
+    for move in ["pass", open_question, "choose elm"] {
+      listen_for("ann", "your turn")
+      _ = send("ann", move)
+    }
+
+    listen_for("ann", "to play again.\n")
+    flood_room_x("ann")
+
+    heard = receive("vic")
+    (before, _) = heard.cut_text("A new game begins.")
+    after = heard.cut_text("to play again.\n").1 else ""
+    for flood in [before, after] { expect 0 < flood.count("ann has left.") < visits_per_flood }
+    expect without_notices(heard).join("\n") == """
+      A new game begins. Order of turns: vic, ann.
+      Each turn has a limit of 5s. Type `rules` for how to ask.
+      Only you know: On day 3, Cedar lies.
+      It's day 1, and your turn: ask, pass or choose. You have 4 turns left.
+      vic ran out of time.
+      It's day 1, and ann's turn.
+      ann passes.
+      It's day 1, and your turn: ask, pass or choose. You have 3 turns left.
+      vic ran out of time.
+      It's day 1, and ann's turn.
+      Day 1: ann asks Ash whether Ash would say on day 1 that Elm leads out.
+        Ash says YES.
+      It's day 2, and your turn: ask, pass or choose. You have 2 turns left.
+      vic ran out of time.
+      It's day 2, and ann's turn.
+      ann has chosen a door.
+      It's day 2, and your turn: ask, pass or choose. You have 1 turn left.
+      vic ran out of time.
+      There are no more questions. It's the last chance to choose.
+      Time is up.
+      The game is over. Elm's door leads out.
+      The cycles were: Ash TL, Birch LT, Cedar TTL, Dogwood LTT, Elm TLT.
+      vic's fact: On day 3, Cedar lies.
+      ann's fact: On day 1, Birch lies.
+
+      The doors that each one's evidence left open:
+                    vic    ann    (no fact)
+      at the start  ABCDE  ABCDE  ABCDE
+      after day 1   ....E  ....E  ....E
+
+      vic knew after day 1, and didn't choose.
+      ann knew after day 1, and chose Elm on day 2: a deduction.
+      A listener with no fact knew after day 1.
+      ann wins! Type `start` to play again.
+      """
+    expect send("vic", "rooms") == "x: vic, ann\n"
   })
 }
 
