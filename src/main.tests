@@ -20,3 +20,15 @@ test "the time for a turn can be set" with scenarios {
     expect receive("ann").starts_with("ann ran out of time.")
   })
 }
+
+test "the server doesn't start with under a second for a turn, or with no address" with scenarios {
+  scenarios.run(main, autostart: false, () => {
+    (arguments, complaint) = each(
+      ("--listen 127.0.0.1:9000 --turn-time 500ms", "error: --turn-time: has to be at least 1s\n"),
+      ("", "error: --listen is needed\n"),
+    )
+
+    expect scenarios.run_command(arguments)
+      == scenarios.CommandResult { exit_code: 2, stdout: "", stderr: complaint }
+  })
+}

@@ -1,14 +1,19 @@
 with Shared = hall.new(1m)
 
+// Returns what a player has yet to be sent.
+pub fn take_text(name: Str) -> Text {
+  shared_state.change(Shared, (state, _) => state.take_outbox(name)).text
+}
+
 // Does what a connection does with a line, and returns the reply.
-fn reply_to(name: Str, line: Str, limits: tasks.Limits = options.limits) -> Text {
+pub fn reply_to(name: Str, line: Str, limits: tasks.Limits = options.limits) -> Text {
   tasks.isolated(limits: limits, () => {
     run_command(name, line)
-    shared_state.change(Shared, (state, _) => state.take_outbox(name)).text
+    take_text(name)
   })
 }
 
-fn arrive(name: Str) {
+pub fn arrive(name: Str) {
   expect shared_state.change(Shared, (state, _) => state.arrive(name))
 }
 
@@ -61,7 +66,7 @@ test "no command needs memory for each of the other players" {
 fn drop_in(name: Str) -> Bool {
   arrive(name)
   run_command(name, "join attic")
-  reply = shared_state.change(Shared, (state, _) => state.take_outbox(name)).text
+  reply = take_text(name)
   depart(name)
   reply.contains("{name} is here.")
 }

@@ -22,6 +22,19 @@ test "everyone in the room hears the question and its answer, and a day passes" 
   })
 }
 
+test "a blank line gets no reply, and neither it nor a bare `ask` costs a turn" with scenarios {
+  with_server(() => {
+    facts = start_game("attic", ["ann", "bob"])
+    for line in ["", "   "] { expect send("ann", line) == "" }
+    expect send("ann", "ask")
+      == "! I expected a keeper (Ash, Birch, Cedar, Dogwood or Elm). Type `rules` for the grammar.\n"
+    expect receive("bob") == ""
+    expect send("ann", "log")
+      == "Only you know: {facts[0]}\n"
+        + "It's day 1, and your turn: ask, pass or choose. You have 4 turns left.\n"
+  })
+}
+
 test "facts and choices stay private while the game goes on" with scenarios {
   with_server(() => {
     names = ["a", "b", "c", "d", "e"]
