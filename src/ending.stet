@@ -19,7 +19,7 @@ pub fn text_in_match(record: Record, judgment: Judgment, contest: Match, present
 }
 
 fn review(record: Record, judgment: Judgment) -> Text {
-  Judgment { standings, eavesdropper } = judgment
+  Judgment { standings, listener_with_no_fact } = judgment
   var lines: List<Text> = [
     "The game is over. {record.secret.exit.title}'s door leads out.",
     "The cycles were: {cycles(record.secret)}.",
@@ -29,9 +29,9 @@ fn review(record: Record, judgment: Judgment) -> Text {
   }
 
   lines.push("\nThe doors that each one's evidence left open:")
-  lines.push(timeline(standings, eavesdropper))
+  lines.push(timeline(standings, listener_with_no_fact))
   for standing in standings { lines.push(verdict(standing)) }
-  lines.push("A listener with no fact {when_known(eavesdropper)}.")
+  lines.push("A listener with no fact {when_known(listener_with_no_fact)}.")
   lines.push(winners(standings))
   lines.join("\n")
 }
@@ -41,16 +41,16 @@ fn cycles(secret: Arrangement) -> Text {
 }
 
 // A column for each player, and a row for each day.
-fn timeline(standings: [Standing], eavesdropper: Knowledge) -> Text {
+fn timeline(standings: [Standing], listener_with_no_fact: Knowledge) -> Text {
   var heading: List<Text> = [""]
   for standing in standings { heading.push(standing.player.name) }
   heading.push("(no fact)")
 
   var rows: List<List<Text>> = [heading]
-  for heard in 0..eavesdropper.open_doors.size {
+  for heard in 0..listener_with_no_fact.open_doors.size {
     var row: List<Text> = [if heard == 0 { "at the start" } else { "after day {heard}" }]
     for standing in standings { row.push(cell(standing.knowledge, heard)) }
-    row.push(cell(eavesdropper, heard))
+    row.push(cell(listener_with_no_fact, heard))
     rows.push(row)
   }
 

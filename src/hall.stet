@@ -124,6 +124,6 @@ pub fn output_signal(name: Str) -> tasks.Notify { output_added.derive_from_text(
 
 pub fn Hall.has_output(self, name: Str) -> Bool { not @guests.at(name).outbox.is_empty() }
 
-pub fn Hall.take_outbox(edit self, name: Str) -> Output {
+pub fn Hall.take_output(edit self, name: Str) -> Output {
   replace(edit @guests.at_to_edit(name).outbox, Outbox()).output()
 }

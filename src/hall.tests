@@ -87,16 +87,16 @@ test "no line crashes a game" (line: Text) {
 test "the farthest days can be asked about" {
   var hall = busy_hall()
   hall.type_line("ann", "ask a b says on day {Int.min_value()} c lies on day {Int.max_value()}")
-  expect hall.take_outbox("bob").text.contains("Day 1: ann asks Ash")
+  expect hall.take_output("bob").text.contains("Day 1: ann asks Ash")
 }
 
 test "a player who stops reading is dropped, and their outbox stays bounded" {
   var hall = busy_hall()
   for _ in 0..200 { hall.type_line("ann", "rules") }
-  outbox = hall.take_outbox("ann")
-  expect outbox.is_last and outbox.text.ends_with("You fell too far behind.\n")
-  expect outbox.text.size <= outboxes.max_size + 100
-  expect not hall.take_outbox("bob").is_last
+  output = hall.take_output("ann")
+  expect output.is_last and output.text.ends_with("You fell too far behind.\n")
+  expect output.text.size <= outboxes.max_size + 100
+  expect not hall.take_output("bob").is_last
 }
 
 pub fn without_notices(text: Str) -> List<Text> {
@@ -109,9 +109,9 @@ pub fn without_notices(text: Str) -> List<Text> {
 data Readers { hall: Hall, heard: Map<Text, Text> = Map(), keep_up: Bool }
 
 fn Readers.catch_up(edit self, name: Str) {
-  outbox = @hall.take_outbox(name)
-  expect not outbox.is_last
-  @heard.get_or_insert(name, "").add(outbox.text)
+  output = @hall.take_output(name)
+  expect not output.is_last
+  @heard.get_or_insert(name, "").add(output.text)
 }
 
 // As in the server, a player's own output is taken before each thing that they do.
@@ -160,5 +160,5 @@ test "the reply to a player's own join isn't dropped to make room" {
   _ = hall.arrive("ann")
   hall.type_line("ann", "join attic")
   hall.tell(edit tx, "ann", "x".repeat(outboxes.max_size))
-  expect hall.take_outbox("ann").text.starts_with("ann is here.")
+  expect hall.take_output("ann").text.starts_with("ann is here.")
 }

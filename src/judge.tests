@@ -131,7 +131,7 @@ pub fn ending(players: [Player], answers: [Report], shown: Str) -> Ending {
   }
 
   text.add("\n")
-  var finishes = List<(Text, (Int, Int))>()
+  var deductions = List<(Text, (Int, Int))>()
   for at, player in players {
     text.add("{player.name} {when_known(columns[at])}, and ")
     (door, day) = player.choice else {
@@ -144,7 +144,7 @@ pub fn ending(players: [Player], answers: [Report], shown: Str) -> Ending {
       text.add("the wrong door.\n")
     } else if knew_after(columns[at]) is some(knew) and knew < day {
       text.add("a deduction.\n")
-      finishes.push((player.name, (day, knew)))
+      deductions.push((player.name, (day, knew)))
     } else {
       text.add("a lucky guess.\n")
     }
@@ -152,10 +152,10 @@ pub fn ending(players: [Player], answers: [Report], shown: Str) -> Ending {
 
   text.add("A listener with no fact {when_known(listener)}.\n")
   points = List.filled_by(players.size, at => {
-    (_, finish) = finishes.first_where(one => one.0 == players[at].name) else return 0
-    day = finish.0
+    (_, times) = deductions.first_where(one => one.0 == players[at].name) else return 0
+    day = times.0
     var total = 1
-    if finishes.all(other => other.1 >= finish) { total += 1 }
+    if deductions.all(other => other.1 >= times) { total += 1 }
     if listener[day - 1].count(".") < 4 { total += 1 }
     for other, cells in if_stayed {
       if other != at and cells[day - 1].count(".") < 4 { total += 1 }
@@ -164,7 +164,7 @@ pub fn ending(players: [Player], answers: [Report], shown: Str) -> Ending {
     total
   })
 
-  Ending { text: text + outcome(finishes), points }
+  Ending { text: text + outcome(deductions), points }
 }
 
 // The tests' names are no wider than a cell.
@@ -172,12 +172,11 @@ fn row(label: Str, cells: [Text], last: Str) -> Text {
   "{label.pad_end(14)}{cells.map(doors => doors.pad_end(7)).join("")}{last}\n"
 }
 
-// Each finish is a name, with the day that they chose and the day after which they knew.
-fn outcome(finishes: [(Text, (Int, Int))]) -> Text {
-  best =
-    finishes.map(finish => finish.1).min() else return "Nobody deduced the exit, so nobody wins."
-  var winners = finishes.filter(finish => finish.1 == best).map(finish => finish.0)
-  last = winners.pop() else panic("the best finish is somebody's")
+// Each deduction is a name, with the day that they chose and the day after which they knew.
+fn outcome(deductions: [(Text, (Int, Int))]) -> Text {
+  best = deductions.map(one => one.1).min() else return "Nobody deduced the exit, so nobody wins."
+  var winners = deductions.filter(one => one.1 == best).map(one => one.0)
+  last = winners.pop() else panic("the best deduction is somebody's")
   if winners.is_empty() { "{last} wins!" } else { "{winners.join(", ")} and {last} share the win!" }
 }
 

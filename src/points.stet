@@ -16,7 +16,8 @@ fn earned(contender: Standing, judgment: Judgment) -> Size {
 
   // The contender knew by then, so this counts only the other players.
   rivals = judgment.standings.count(one => is_in_the_dark(one.would_know_after, choice.heard))
-  in_the_dark = rivals + Int(is_in_the_dark(judgment.eavesdropper.knew_after, choice.heard))
+  in_the_dark =
+    rivals + Int(is_in_the_dark(judgment.listener_with_no_fact.knew_after, choice.heard))
   1 + Int(results.has_won(contender, judgment.standings)) + in_the_dark
 }
 
@@ -72,7 +73,7 @@ pub proof fn everyone_gets_their_due(record: Record, seat: Seat) {
       and judgment.standings[seat].outcome == :deduced {
     heard = choice.heard
     seats = range_list(0, record.players.size)
-    prove is_in_the_dark(judgment.eavesdropper.knew_after, heard)
+    prove is_in_the_dark(judgment.listener_with_no_fact.knew_after, heard)
       == not settles_exit(record.answers[..heard])
     prove every other in 0..record.players.size {
       is_in_the_dark(judgment.standings[other].would_know_after, heard)

@@ -62,7 +62,7 @@ test "a player who left isn't in the dark if their own fact would have told them
   expect game.points() == [4, 0, 0]
 }
 
-test "a player who left after the last answer before the choice is in the dark" {
+test "leaving between an answer and a rival's choice takes no point from that rival" {
   var game = new_game()
   ask_in_words(edit game, ann, veiled_question)
   game.leave(cy)

@@ -26,7 +26,7 @@ pub type Standing {
   }
 
 // The standings are in the order of turns.
-pub data Judgment { standings: List<Standing>, eavesdropper: Knowledge }
+pub data Judgment { standings: List<Standing>, listener_with_no_fact: Knowledge }
 
 // A player's evidence after some number of answers.
 pub spec fn evidence_of(record: Record, seat: Seat, heard: Int) -> [Clue] {
@@ -63,7 +63,7 @@ fn Knowledge.up_to(self, heard: Size) -> Knowledge {
 }
 
 // What somebody with no fact could have learned just by listening.
-pub fn eavesdropper(record: Record) -> Knowledge {
+pub fn listener_with_no_fact(record: Record) -> Knowledge {
   claim result.open_doors.size == record.answers.size + 1
   claim every heard in 0..=record.answers.size, door: Keeper {
     result.open_doors[heard].has(door) == evidence.could_lead_out(door, record.answers[..heard])
@@ -132,11 +132,11 @@ pub fn standing(record: Record, seat: Seat) -> Standing {
 pub fn judge(record: Record) -> Judgment {
   claim result.standings.size == record.players.size
   claim every seat in 0..record.players.size { result.standings[seat] == standing(record, seat) }
-  claim result.eavesdropper == eavesdropper(record)
+  claim result.listener_with_no_fact == listener_with_no_fact(record)
 
   Judgment {
     standings: List.filled_by(record.players.size, seat => standing(record, seat)),
-    eavesdropper: eavesdropper(record),
+    listener_with_no_fact: listener_with_no_fact(record),
   }
 }
 
@@ -147,7 +147,7 @@ fn outcome_of(player: Player, knowledge: Knowledge, exit: Keeper) -> Outcome {
 }
 
 // When a player chose and when they knew, if they deduced the exit. The lowest wins.
-fn Standing.finish(self) -> (Size, Size)? {
+fn Standing.deduction_times(self) -> (Size, Size)? {
   if @outcome != :deduced { return none }
   ((try @player.choice).heard, try @knowledge.knew_after)
 }
@@ -182,8 +182,8 @@ pub fn has_won(contender: Standing, standings: [Standing]) -> Bool {
     }
   }
 
-  finish = contender.finish() else return false
-  standings.all(rival => finish <= (rival.finish() else return true))
+  times = contender.deduction_times() else return false
+  standings.all(rival => times <= (rival.deduction_times() else return true))
 }
 
 pub fn winners(standings: [Standing]) -> List<Standing> {

@@ -38,7 +38,7 @@ test "a question that hides behind a fact teaches only its asker, so the other i
   game.choose(1, :elm)
   game.choose(0, :elm)
   expect game.judged() == [(1, :deduced, true), (none, :guessed, false)]
-  expect eavesdropper(game.record()).knew_after is none
+  expect listener_with_no_fact(game.record()).knew_after is none
 }
 
 test "an open question teaches everyone, and they share the win" {
@@ -47,7 +47,7 @@ test "an open question teaches everyone, and they share the win" {
   game.choose(0, :elm)
   game.choose(1, :elm)
   expect game.judged() == [(1, :deduced, true), (1, :deduced, true)]
-  expect eavesdropper(game.record()).knew_after == 1
+  expect listener_with_no_fact(game.record()).knew_after == 1
 }
 
 test "of two who choose on the same day, the one who knew first wins" {

@@ -38,9 +38,9 @@ pub fn handle_connection(edit connection: listener.Connection) {
   connection.idle_timeout = forever
   var is_too_long = false
   loop {
-    outbox = shared_state.change(Shared, (state, _) => state.take_outbox(name))
-    connection.send(outbox.text)
-    if outbox.is_last { return }
+    output = shared_state.change(Shared, (state, _) => state.take_output(name))
+    connection.send(output.text)
+    if output.is_last { return }
 
     line = read_command(edit connection, name, edit is_too_long) else continue
     if line == "quit" { return connection.send("Goodbye.\n") }

@@ -2,7 +2,7 @@ with Shared = hall.new(1m)
 
 // Returns what a player has yet to be sent.
 pub fn take_text(name: Str) -> Text {
-  shared_state.change(Shared, (state, _) => state.take_outbox(name)).text
+  shared_state.change(Shared, (state, _) => state.take_output(name)).text
 }
 
 // Does what a connection does with a line, and returns the reply.
@@ -77,9 +77,9 @@ fn keep_up(name: Str, last: Str) -> Text {
   while not heard.contains("\n{last}") {
     expect hall.output_signal(name)
       .wait_until(1m, () => shared_state.read(Shared, state => state.has_output(name)))
-    outbox = shared_state.change(Shared, (state, _) => state.take_outbox(name))
-    expect not outbox.is_last
-    heard.add(outbox.text)
+    output = shared_state.change(Shared, (state, _) => state.take_output(name))
+    expect not output.is_last
+    heard.add(output.text)
   }
 
   heard

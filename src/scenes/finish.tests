@@ -3,8 +3,8 @@ import tasks
 import server/scenarios { close }
 import ./fixed_games { play_fixed_game, start_fixed_match }
 import ./steps {
-  find_exit, finish_game, gather, open_question, receive, send, share_a_win, sign_in, start_game,
-  veiled_question, with_server,
+  end_by_guessing, find_exit, gather, open_question, receive, send, share_a_win, sign_in,
+  start_game, veiled_question, with_server,
 }
 
 const mid_round_refusal = "! Not everyone has led a game in this round yet. Type `start`.\n"
@@ -72,7 +72,7 @@ test "nobody wins a match that's finished with no points" with scenarios {
     gather("attic", ["ann", "bob"])
     for line in ["match 3", "start", "start", "start"] {
       _ = send("ann", line)
-      _ = finish_game(["ann", "bob"])
+      _ = end_by_guessing(["ann", "bob"])
     }
 
     lines = "ann finishes the match.\nTotals: ann 0, bob 0.\nNobody wins the match.\n"
@@ -102,18 +102,18 @@ test "finish needs a match with no game under way, and only the caller reads a r
   })
 }
 
-test "if nobody has left, a match can't be finished until everyone has led equally often"
+test "while all of its players are present, a match can be finished only at a round's end"
     with scenarios {
   with_server(() => {
     names = ["ann", "bob", "cy"]
     gather("attic", names)
     _ = send("ann", "match 2")
-    _ = finish_game(names)
+    _ = end_by_guessing(names)
     for leader in names[1..] {
       expect send("ann", "finish") == mid_round_refusal
       for name in names { expect receive(name) == "" }
       expect send("ann", "start").starts_with("Round 1 of 2, led by {leader}.\n")
-      _ = finish_game(names)
+      _ = end_by_guessing(names)
     }
 
     expect send("ann", "finish").starts_with("ann finishes the match.\n")
@@ -149,7 +149,7 @@ test "leaving and coming back doesn't let the player in front finish before her 
     }
 
     _ = send("ann", "start")
-    _ = finish_game(["ann", "bob"])
+    _ = end_by_guessing(["ann", "bob"])
     expect send("ann", "finish")
       == "ann finishes the match.\nTotals: ann 2, bob 0.\nann wins the match!\n"
   })
@@ -170,7 +170,7 @@ test "a player who comes back after a skipped lead still gets their next one" wi
     let_ann_lead_and_win()
     _ = send("bob", "leave")
     expect send("ann", "start").contains("Round 2 of 2, led by ann.\n")
-    _ = finish_game(["ann"])
+    _ = end_by_guessing(["ann"])
     _ = send("bob", "join x")
     _ = receive("ann")
     expect send("ann", "finish") == mid_round_refusal
@@ -183,7 +183,7 @@ test "when finishes race a start, the match either ends once or goes on" with sc
     gather("attic", names)
     for line in ["match 2", "start", "start"] {
       _ = send("ann", line)
-      _ = finish_game(names)
+      _ = end_by_guessing(names)
     }
 
     lines = ["finish", "finish", "start"]

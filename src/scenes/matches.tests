@@ -3,7 +3,7 @@ import tasks
 import server/scenarios { close }
 import ./fixed_games { fix_next_game, play_fixed_game }
 import ./steps {
-  finish_game, gather, line_starting, receive, send, share_a_win, sign_in, start_game,
+  end_by_guessing, gather, line_starting, receive, send, share_a_win, sign_in, start_game,
   veiled_question, with_server,
 }
 
@@ -17,7 +17,7 @@ test "a match needs 1 to 5 rounds, and a room with nothing under way" with scena
     _ = start_game("attic", ["ann", "bob"])
     expect send("ann", "score") == "! No match is under way.\n"
     expect send("ann", "match") == "! A game is under way in that room.\n"
-    _ = finish_game(["ann", "bob"])
+    _ = end_by_guessing(["ann", "bob"])
     for rounds in ["0", "6", "two", "1 2", "-1", "+1", "1.0", "18446744073709551617"] {
       for name in ["ann", "dee"] {
         expect send(name, "match {rounds}") == "! Type `match N`, where N is 1 to 5 rounds.\n"
@@ -28,7 +28,7 @@ test "a match needs 1 to 5 rounds, and a room with nothing under way" with scena
     expect send("ann", "Match 5").starts_with("A match of 5 rounds begins: bob, ann.\n")
     expect send("ann", "match") == "! A match is under way in that room.\n"
     expect send("ann", "start") == "! A game is under way in that room.\n"
-    _ = finish_game(["ann", "bob"])
+    _ = end_by_guessing(["ann", "bob"])
     expect send("ann", "match") == "! A match is under way in that room.\n"
   })
 }
@@ -89,7 +89,7 @@ test "a match is closed to outsiders, but a player can return to their old place
     expect send("bob", "start")
       .starts_with("Round 1 of 1, led by bob.\nA new game begins. Order of turns: bob, cy, ann.\n")
     expect send("dee", "join attic") == "! A match is under way in that room.\n"
-    expect finish_game(["ann", "bob", "cy"]).contains("\nTotals: ann 5, bob 1, cy 0.\n")
+    expect end_by_guessing(["ann", "bob", "cy"]).contains("\nTotals: ann 5, bob 1, cy 0.\n")
   })
 }
 
@@ -101,7 +101,7 @@ test "a player who stays away loses their lead, and then the room is an ordinary
     expect send("ann", "start")
       .contains("\nRound 1 of 1, led by cy.\nA new game begins. Order of turns: cy, ann.\n")
     expect send("bob", "join attic") == "! A game is under way in that room.\n"
-    expect finish_game(["cy", "ann"]).ends_with(
+    expect end_by_guessing(["cy", "ann"]).ends_with(
       "\nPoints: cy 0, ann 0.\nTotals: ann 5, bob 1 (away), cy 0.\nann wins the match!\n"
     )
 
@@ -110,7 +110,7 @@ test "a player who stays away loses their lead, and then the room is an ordinary
     expect send("dee", "rooms") == "attic: ann, cy\n"
     expect send("dee", "join attic").starts_with("dee is here.")
     expect send("dee", "start").starts_with("A new game begins. Order of turns: ann, cy, dee.\n")
-    expect finish_game(["ann", "cy", "dee"]).ends_with(" Type `start` to play again.\n")
+    expect end_by_guessing(["ann", "cy", "dee"]).ends_with(" Type `start` to play again.\n")
   })
 }
 
@@ -135,7 +135,7 @@ test "a start that skips every lead that's left ends the match" with scenarios {
   with_server(() => {
     gather("attic", ["ann", "bob"])
     _ = send("ann", "match 1")
-    _ = finish_game(["ann", "bob"])
+    _ = end_by_guessing(["ann", "bob"])
     _ = send("bob", "leave")
     expect send("ann", "start")
       == "bob has left.\nTotals: ann 0, bob 0 (away).\nNobody wins the match.\n"

@@ -1,7 +1,8 @@
 // The secrets are drawn afresh for each game, and bear out its facts and answers.
 import server/scenarios { close }
 import ./steps {
-  deal, finish_game, gather, keeper_names, line_starting, receive, send, start_game, with_server,
+  deal, end_by_guessing, gather, keeper_names, line_starting, receive, send, start_game,
+  with_server,
 }
 
 // Reads off a game's ending whether a keeper lied on a day, as a player would.
@@ -66,7 +67,7 @@ test "game after game, each player reads a true fact that's theirs alone" with s
     var dealt = List<Text>()
     for _ in 0..6 {
       facts = deal(names)
-      ending = finish_game(names)
+      ending = end_by_guessing(names)
       expect Set.of(facts).size == 5
       for seat, fact in facts {
         expect ending.contains("{names[seat]}'s fact: {fact}\n")
@@ -88,7 +89,7 @@ test "game after game, the exit, the cycles and the facts are drawn afresh" with
     var facts = List<Text>(), endings = List<Text>()
     for _ in 0..40 {
       facts.append(deal(["ann"]))
-      endings.push(finish_game(["ann"]))
+      endings.push(end_by_guessing(["ann"]))
     }
 
     for keeper in keeper_names {
@@ -108,7 +109,7 @@ test "a restarted server doesn't repeat its games" with scenarios {
   with_server(() => {
     endings = List.filled_by(3, _ => {
       _ = start_game("attic", ["ann", "bob"])
-      ending = finish_game(["ann", "bob"])
+      ending = end_by_guessing(["ann", "bob"])
       scenarios.kill()
       for name in ["ann", "bob"] { close(name) }
       scenarios.start(["--listen", "127.0.0.1:8090"])

@@ -6,7 +6,7 @@ import ../hall { Shared, without_notices }
 import ../main
 import ./fixed_games { fix_next_game }
 import ./steps {
-  finish_game, gather, open_question, receive, send, sign_in, start_game, with_server,
+  end_by_guessing, gather, open_question, receive, send, sign_in, start_game, with_server,
   with_small_server,
 }
 
@@ -68,7 +68,7 @@ test "a rival who leaves and joins over and over doesn't cost a slow reader thei
   with_server(() => {
     gather("x", ["cy", "vic"])
     _ = send("cy", "match 1")
-    _ = finish_game(["cy", "vic"])
+    _ = end_by_guessing(["cy", "vic"])
     flood_room_x("cy")
     _ = send("cy", "start")
     heard = receive("vic")

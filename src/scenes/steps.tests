@@ -68,7 +68,7 @@ pub fn deal(names: [Str]) -> List<Text> {
 }
 
 // Everyone guesses, which ends the game. Returns its ending.
-pub fn finish_game(names: [Str]) -> Text {
+pub fn end_by_guessing(names: [Str]) -> Text {
   replies = names.map(name => send(name, "choose ash"))
   for name in names { _ = receive(name) }
   replies[names.size - 1]
