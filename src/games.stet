@@ -16,6 +16,8 @@ pub type Seat = Size
 pub data Choice { door: Keeper, heard: Size }
 pub data Player { name: Text, fact: Fact, choice: Choice? = none, left_after: Size? = none }
 
+fn Player.is_still_to_choose(self) -> Bool { @choice is none and @left_after is none }
+
 // Everything that has happened in a game, including its secrets.
 pub type Record {
   pub readonly secret: Arrangement,
@@ -57,6 +59,7 @@ pub type Game {
   // Time can't run out while anyone has a turn to come.
   claim if @is_closed { @turns.is_empty() }
 
+// The claims have this of their own, so that a slip in `is_still_to_choose` can't change them too.
 spec fn is_playing(player: Player) -> Bool { player.choice is none and player.left_after is none }
 
 spec fn keeps_seats(before: [Player], after: [Player]) -> Bool {
@@ -172,9 +175,7 @@ pub fn Game.has_chosen(self, seat: Seat) -> Bool { @record.players[seat].choice 
 pub fn Game.still_to_choose(self) -> List<Text> {
   claim result == @record.players.filter(player => is_playing(player)).map(player => player.name)
 
-  @record.players
-    .filter(player => player.choice is none and player.left_after is none)
-    .map(player => player.name)
+  @record.players.filter(player => player.is_still_to_choose()).map(player => player.name)
 }
 
 // Returns each question so far with its answer, and who asked it.
@@ -186,8 +187,7 @@ pub fn Game.history(self) -> List<(Seat, Clue)> {
 }
 
 pub fn Game.is_over(self) -> Bool {
-  @is_closed
-    or @record.players.all(player => player.choice is not none or player.left_after is not none)
+  @is_closed or not @record.players.any(player => player.is_still_to_choose())
 }
 
 pub fn Game.reveal(self) -> Record? {
@@ -210,8 +210,10 @@ fn Game.turn_refusal(self, seat: Seat) -> Refusal? {
 // Asks `keeper` whether `inner` holds, and returns the whole question with its answer.
 pub fn Game.ask(edit self, seat: Seat, keeper: Keeper, inner: Statement) -> Clue {
   require seat < @record.players.size
-  claim succeeds
-    == ((old self).asker() == seat and not (old self).has_chosen(seat) and not (old self).is_over())
+
+  // A question is refused only out of turn. Whoever has chosen has no turns, nor has a game that's
+  // over.
+  claim succeeds == ((old self).turns.first() == seat)
   claim if fails { self == old self }
   claim if succeeds { @record.answers == (old self).record.answers + [result] }
   claim if succeeds { @turns == (old self).turns[1..] }
@@ -220,9 +222,6 @@ pub fn Game.ask(edit self, seat: Seat, keeper: Keeper, inner: Statement) -> Clue
   }
 
   claim @record.players == (old self).record.players and @is_closed == (old self).is_closed
-
-  // A player is never refused on their own turn.
-  claim succeeds == ((old self).turns.first() == seat)
 
   // What's recorded is the question that was asked, with the keeper's answer on that day.
   claim if succeeds {

@@ -9,6 +9,7 @@ pub data Output { text: Text, is_last: Bool }
 data Run { text: Text, is_notice: Bool }
 
 pub type Outbox { runs: List<Run> = [], is_closed: Bool = false }
+  // The extra byte is the last newline, which is added after its text has been found to fit.
   claim @runs.sum(run => run.text.size) <= max_size + 1
 
 spec fn Outbox.everything(self) -> [u8] { @runs.flat_map(run => run.text.bytes) }

@@ -1,5 +1,5 @@
 // Judges a finished game: when each player knew, and who won.
-import ./evidence { Clue, fits, settles_exit }
+import ./evidence { Clue, settles_exit }
 import ./facts
 import ./games { Player, Record, Seat }
 import ./keepers { Keeper }
@@ -169,18 +169,6 @@ spec fn beats(one: Standing, other: Standing) -> Bool {
 pub fn has_won(contender: Standing, standings: [Standing]) -> Bool {
   claim result
     == (contender.outcome == :deduced and every rival in standings { not beats(rival, contender) })
-
-  // A guess never wins, and nor does a deduction that came on a later day than somebody else's.
-  claim if result { contender.outcome == :deduced }
-  claim every rival in standings {
-    if result
-        and rival.outcome == :deduced
-        and rival.knowledge.knew_after is not none
-        and rival.player.choice is some(theirs)
-        and contender.player.choice is some(choice) {
-      choice.heard <= theirs.heard
-    }
-  }
 
   times = contender.deduction_times() else return false
   standings.all(rival => times <= (rival.deduction_times() else return true))

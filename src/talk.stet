@@ -33,7 +33,9 @@ pub fn handle_connection(edit connection: listener.Connection) {
   connection.evict_when_full = :never
   connection.send("Hello, {name}. Type `rules`, `help`, or `join ROOM` to play.\n")
 
-  // A player may listen for a long time. TCP keepalive drops a dead one.
+  // A player may listen for a long time, and TCP keepalive drops a dead one. But one who stops in
+  // mid-line still gets only a minute. That limit is `read_timeout`, which would follow
+  // `idle_timeout` if it weren't set first.
   connection.read_timeout = connection.idle_timeout
   connection.idle_timeout = forever
   var is_too_long = false
