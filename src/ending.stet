@@ -2,20 +2,13 @@
 import unicode
 import ./games { Record }
 import ./keepers { Arrangement, Keeper }
-import ./matches { Match }
 import ./narration
-import ./points
 import ./results { Judgment, Knowledge, Standing }
-import ./scoreboard
 
-pub fn text(record: Record) -> Text {
-  "{review(record, results.judge(record))} Type `start` to play again."
-}
-
-// `contest` has this game's points in it already.
-pub fn text_in_match(record: Record, judgment: Judgment, contest: Match, present: [Text]) -> Text {
-  "{review(record, judgment)}\n{scoreboard.game_points(points.scores(judgment))}\n"
-    + scoreboard.summary(contest, present)
+// `match_news` is what the scoreboard says of the game, if it was part of a match.
+pub fn text(record: Record, judgment: Judgment, match_news: Text?) -> Text {
+  review(record, judgment)
+    + if match_news is some(news) { "\n{news}" } else { " Type `start` to play again." }
 }
 
 fn review(record: Record, judgment: Judgment) -> Text {

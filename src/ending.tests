@@ -1,4 +1,10 @@
+import ./games { Game }
 import ./samples { ask_in_words, game_of }
+
+fn ending_of(game: Game) -> Text {
+  record = game.reveal() else panic("the game isn't over")
+  text(record, results.judge(record), match_news: none)
+}
 
 test "the reveal shows the secrets, each player's evidence day by day, and the winner" {
   var game = game_of(["ann", "bob", "cy", "di"])
@@ -9,7 +15,7 @@ test "the reveal shows the secrets, each player's evidence day by day, and the w
   game.choose(0, :ash)
   game.choose(1, :elm)
 
-  expect text(game.reveal() else panic("the game is over")) == """
+  expect ending_of(game) == """
     The game is over. Elm's door leads out.
     The cycles were: Ash LT, Birch TL, Cedar LTT, Dogwood TLT, Elm TTL.
     ann's fact: On day 5, Elm tells the truth.
@@ -36,6 +42,5 @@ test "three winners are listed as in a sentence" {
   var game = game_of(["ann", "bob", "cy"])
   ask_in_words(edit game, 0, "a a says e leads out")
   for seat in 0..3 { game.choose(seat, :elm) }
-  expect text(game.reveal() else panic("the game is over"))
-    .contains("ann, bob and cy share the win!")
+  expect ending_of(game).contains("ann, bob and cy share the win!")
 }

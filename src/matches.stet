@@ -124,9 +124,6 @@ pub fn Match.can_be_cut_short(self, present: [Text]) -> Bool {
   leads_left.all(count => count == leads_left[0])
 }
 
-// Returns the match without the games that haven't begun.
-pub fn Match.cut_short(self) -> Match { Match { ..self, leads: [] } }
-
 // Returns the totals, highest first, with ties in the match's order.
 pub fn Match.ranking(self) -> List<Score> { @totals.sorted_by(total => -total.points) }
 

@@ -61,9 +61,3 @@ test "a match can be cut short between rounds, or at any point while somebody is
     }
   }
 }
-
-test "a match that's cut short has no leads left, and the same totals" {
-  contest = Match(everyone, 2).plus(scored(ann: 5, bob: 1, cy: 0))
-  expect contest.cut_short().leads.is_empty()
-  expect contest.cut_short().totals == contest.totals
-}

@@ -11,7 +11,7 @@ import ./keepers { Keeper }
 import ./matches { Match, Rounds }
 import ./narration
 import ./points
-import ./results
+import ./results { Judgment }
 import ./scoreboard
 
 // A notice says that somebody else has come or gone. A player who's far behind may miss it.
@@ -61,8 +61,8 @@ pub type Room {
     if (old self).has_everyone() { @has_everyone() }
   }
   // Between one start and the next, or a finish, a match changes only as a game ends. It then gets
-  // that game's points, once, or it's over if no lead is left.
-  claim every method except [start, start_match, finish] {
+  // that game's points, once, or it's over if no lead is left. `score_game` is one part of that.
+  claim every method except [start, start_match, finish, score_game] {
     if (old self).game is not none and @game is none and (old self).contest is some(before) {
       last results.judge returned judgment
         and @contest
@@ -240,7 +240,8 @@ pub fn Room.start(edit self) -> List<Message> {
   var contest = @contest.take() else return @begin(draw_game(@members))
 
   // With no lead left, the match isn't put back, and so it's over.
-  lead = contest.take_lead(@members) else return @tell_all(scoreboard.summary(contest, @members))
+  lead =
+    contest.take_lead(@members) else return @tell_all(scoreboard.final_result(contest, @members))
   news = @tell_all(scoreboard.heading(contest, lead))
   @contest = contest
   news + @begin(draw_game(lead.order_of_turns(@members)))
@@ -309,14 +310,9 @@ pub fn Room.finish(edit self, name: Str) -> List<Message> {
 
   // Every member is sent the match's end, on the totals that it had. The room is then ordinary.
   claim if succeeds and (old self).contest is some(before) {
-    last Match.cut_short returned ended
-      and ended.totals == before.totals
-      and ended.leads.is_empty()
-      and result.size == @members.size
-      and every at, message in result {
-        message.to == @members[at]
-          and message.text == scoreboard.early_finish(name, ended, @members)
-      }
+    result.size == @members.size and every at, message in result {
+      message.to == @members[at] and message.text == scoreboard.early_finish(name, before, @members)
+    }
   }
 
   claim if succeeds {
@@ -336,7 +332,7 @@ pub fn Room.finish(edit self, name: Str) -> List<Message> {
   contest = @contest else fail Refusal.no_match
   if @game is not none { fail Refusal.game_under_way }
   if not contest.can_be_cut_short(@members) { fail Refusal.mid_round }
-  news = @tell_all(scoreboard.early_finish(name, contest.cut_short(), @members))
+  news = @tell_all(scoreboard.early_finish(name, contest, @members))
   @contest = none
   news
 }
@@ -527,16 +523,12 @@ fn Room.carry_on(edit self, is_new_turn: Bool) -> List<Message> {
 
   // Every member is sent the ending of the game that they played.
   claim if (old self).game?.reveal() is some(record) {
-    result.size == @members.size and every at, message in result {
-      message.to == @members[at]
-        and message.text
-          == if (old self).contest is some(before) {
-            judgment = results.judge(record)
-            ending.text_in_match(record, judgment, before.plus(points.scores(judgment)), @members)
-          } else {
-            ending.text(record)
-          }
-    }
+    last Room.score_game returned match_news
+      and result.size == @members.size
+      and every at, message in result {
+        message.to == @members[at]
+          and message.text == ending.text(record, results.judge(record), match_news)
+      }
   }
 
   claim if (old self).game is some(game) and game.is_over() {
@@ -545,7 +537,9 @@ fn Room.carry_on(edit self, is_new_turn: Bool) -> List<Message> {
 
   // It's that game whose points count.
   claim if (old self).game?.reveal() is some(record) and (old self).contest is not none {
-    last results.judge returned judgment and judgment == results.judge(record)
+    last results.judge returned judgment
+      and judgment == results.judge(record)
+      and last Room.score_game(_, judgment) returned _
   }
 
   game = @game else panic("a game is under way")
@@ -553,15 +547,36 @@ fn Room.carry_on(edit self, is_new_turn: Bool) -> List<Message> {
     @late_players = game.still_to_choose()
     @game = none
     @deadline = none
-    before = @contest else return @tell_all(ending.text(record))
     judgment = results.judge(record)
-    after = before.plus(points.scores(judgment))
-    text = ending.text_in_match(record, judgment, after, @members)
-    @contest = if after.leads.is_empty() { none } else { after }
-    return @tell_all(text)
+    match_news = @score_game(judgment)
+    return @tell_all(ending.text(record, judgment, match_news))
   }
 
   if not is_new_turn { return [] }
   @deadline = Clock.monotonic() + @turn_time
   @tell_each(game, seat => narration.prompt(game, seat))
+}
+
+// Adds a game's points to the match, which is then over if no lead is left. Returns what the
+// scoreboard says of that, or none outside a match.
+fn Room.score_game(edit self, judgment: Judgment) -> Text? {
+  claim if (old self).contest is some(before) {
+    scores = points.scores(judgment)
+    after = before.plus(scores)
+    if before.leads.is_empty() {
+      @contest is none and result == scoreboard.after_last_game(scores, after, @members)
+    } else {
+      @contest == after and result == scoreboard.after_game(scores, after, @members)
+    }
+  } else {
+    @contest is none and result is none
+  }
+
+  before = try @contest.take()
+  scores = points.scores(judgment)
+  after = before.plus(scores)
+  if after.leads.is_empty() { return scoreboard.after_last_game(scores, after, @members) }
+  news = scoreboard.after_game(scores, after, @members)
+  @contest = after
+  news
 }

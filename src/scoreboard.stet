@@ -11,7 +11,7 @@ pub fn heading(contest: Match, lead: Lead) -> Text {
   "Round {lead.round} of {contest.rounds}, led by {lead.leader}."
 }
 
-pub fn game_points(scores: [Score]) -> Text {
+fn game_points(scores: [Score]) -> Text {
   "Points: {scores.map(score => "{score.name} {score.points}").join(", ")}."
 }
 
@@ -23,20 +23,21 @@ pub fn totals(contest: Match, present: [Text]) -> Text {
   "Totals: {entries.join(", ")}."
 }
 
-// The totals, and then how to go on, or who won if no lead is left.
-pub fn summary(contest: Match, present: [Text]) -> Text {
-  next = if contest.leads.is_empty() {
-    champions(contest)
-  } else {
-    "Type `start` for the next game."
-  }
-
-  "{totals(contest, present)}\n{next}"
+// `contest` has these points in it already.
+pub fn after_game(scores: [Score], contest: Match, present: [Text]) -> Text {
+  "{game_points(scores)}\n{totals(contest, present)}\nType `start` for the next game."
 }
 
-// `contest` has been cut short already.
+pub fn after_last_game(scores: [Score], contest: Match, present: [Text]) -> Text {
+  "{game_points(scores)}\n{final_result(contest, present)}"
+}
+
 pub fn early_finish(name: Str, contest: Match, present: [Text]) -> Text {
-  "{name} finishes the match.\n{summary(contest, present)}"
+  "{name} finishes the match.\n{final_result(contest, present)}"
+}
+
+pub fn final_result(contest: Match, present: [Text]) -> Text {
+  "{totals(contest, present)}\n{champions(contest)}"
 }
 
 fn champions(contest: Match) -> Text {
