@@ -29,8 +29,8 @@ pub type Room {
   late_players: List<Text> = [],
 }
   // A turn gets its full time, counted from when it began, and nothing that happens during it adds
-  // to that. `carry_on` finishes a change that another method began.
-  claim every method except [carry_on] {
+  // to that. The exceptions finish a change that another method began.
+  claim every method except [end_game_or_turn, begin_turn] {
     if @game is some(game) {
       if (old self).game is some(before) and is_same_turn(before, game) {
         @deadline == (old self).deadline
@@ -163,7 +163,7 @@ pub fn Room.leave(edit self, name: Str) -> List<Message> {
 
   // If this ends the game, everyone is sent its ending.
   claim if (old self).game is not none and @game is none {
-    last Room.carry_on returned told and result.ends_with(told)
+    last Room.end_game returned told and result.ends_with(told)
   }
 
   // Nobody is then late.
@@ -179,9 +179,9 @@ pub fn Room.leave(edit self, name: Str) -> List<Message> {
   news = @notify_all(name, "{name} has left.")
   edit game = @game else return news
   seat = seat_of(game, name)
-  ends_turn = game.asker() == seat
+  was_their_turn = game.asker() == seat
   game.leave(seat)
-  news + @carry_on(ends_turn)
+  news + @end_game_or_turn(was_their_turn)
 }
 
 // Those who stay are in the same order as before.
@@ -356,7 +356,7 @@ fn Room.begin(edit self, take game: Game) -> List<Message> {
     @members.push(first)
   }
 
-  news + @carry_on(is_new_turn: true)
+  news + @begin_turn()
 }
 
 pub fn Room.log(self, name: Str) -> Text {
@@ -437,7 +437,7 @@ pub fn Room.play(edit self, name: Str, move: Move) -> List<Message> {
 
   // If this ends the game, everyone is sent its ending, and nobody is late.
   claim if succeeds and @game is none {
-    last Room.carry_on returned told and result.ends_with(told) and @late_players.is_empty()
+    last Room.end_game returned told and result.ends_with(told) and @late_players.is_empty()
   }
 
   edit game = @game else fail Refusal.no_game
@@ -450,7 +450,7 @@ pub fn Room.play(edit self, name: Str, move: Move) -> List<Message> {
   }
 
   seat = seat_of(game, name)
-  ends_turn = game.asker() == seat
+  was_their_turn = game.asker() == seat
   news = match move {
     :ask(text) => {
       question = grammar.parse_question(text, game.day())
@@ -471,7 +471,7 @@ pub fn Room.play(edit self, name: Str, move: Move) -> List<Message> {
     }
   }
 
-  news + @carry_on(ends_turn)
+  news + @end_game_or_turn(was_their_turn)
 }
 
 pub fn Room.is_overdue(self, now: MonotonicTime) -> Bool {
@@ -492,7 +492,7 @@ pub fn Room.time_out(edit self) -> List<Message> {
   }
 
   // If this ends the game, everyone is sent its ending.
-  claim if @game is none { last Room.carry_on returned told and result.ends_with(told) }
+  claim if @game is none { last Room.end_game returned told and result.ends_with(told) }
 
   // Whoever was still to choose in it is then late.
   claim if (old self).game is some(before) and @game is none {
@@ -500,61 +500,66 @@ pub fn Room.time_out(edit self) -> List<Message> {
   }
 
   edit game = @game else panic("only a room with a game has a deadline")
-  news = if game.asker() is some(seat) {
-    "{game.name(seat)} ran out of time."
-  } else {
-    "Time is up."
-  }
-
+  asker = game.asker()
   game.time_out()
-  @tell_all(news) + @carry_on(is_new_turn: true)
+  seat = asker else return @tell_all("Time is up.") + @end_game()
+  @tell_all("{game.name(seat)} ran out of time.") + @begin_turn()
 }
 
-// After any change to the game, this ends it if it's over, or else begins a new turn.
-fn Room.carry_on(edit self, is_new_turn: Bool) -> List<Message> {
-  claim @members == (old self).members
-  claim (old self).game is some(game) and @game == if game.is_over() { none } else { game }
-  claim if @game is some(game) {
-    result.size == (if is_new_turn { @members.size } else { 0 }) and every at, message in result {
-      message.to == @members[at]
-        and message.text == narration.prompt(game, seat_of(game, message.to))
+// After a player has chosen or left, this ends the game if nobody is still to choose. Otherwise it
+// ends the turn, if that was theirs.
+fn Room.end_game_or_turn(edit self, was_their_turn: Bool) -> List<Message> {
+  claim (old self).game is some(game)
+    and if game.is_over() {
+      last Room.end_game returned told and result == told and @game is none
+    } else if was_their_turn {
+      last Room.begin_turn returned told and result == told and @game == game
+    } else {
+      result.is_empty() and self == old self
     }
-  }
 
-  // Every member is sent the ending of the game that they played.
-  claim if (old self).game?.reveal() is some(record) {
-    last Room.score_game returned match_news
-      and result.size == @members.size
-      and every at, message in result {
-        message.to == @members[at]
-          and message.text == ending.text(record, results.judge(record), match_news)
-      }
-  }
+  game = @game else panic("a game is under way")
+  if game.is_over() { return @end_game() }
+  if was_their_turn { @begin_turn() } else { [] }
+}
 
-  claim if (old self).game is some(game) and game.is_over() {
-    @late_players == game.still_to_choose()
-  }
-
-  // It's that game whose points count.
-  claim if (old self).game?.reveal() is some(record) and (old self).contest is not none {
-    last results.judge returned judgment
-      and judgment == results.judge(record)
-      and last Room.score_game(_, judgment) returned _
+// Sets the clock for a new turn, or for the last chance, and prompts each member.
+fn Room.begin_turn(edit self) -> List<Message> {
+  // A game that's over is never left to wait for a turn.
+  proved require @game is some(game) and not game.is_over()
+  claim @members == (old self).members and @game == (old self).game
+  claim @game is some(game) and result.size == @members.size and every at, message in result {
+    message.to == @members[at] and message.text == narration.prompt(game, seat_of(game, message.to))
   }
 
   game = @game else panic("a game is under way")
-  if game.reveal() is some(record) {
-    @late_players = game.still_to_choose()
-    @game = none
-    @deadline = none
-    judgment = results.judge(record)
-    match_news = @score_game(judgment)
-    return @tell_all(ending.text(record, judgment, match_news))
-  }
-
-  if not is_new_turn { return [] }
   @deadline = Clock.monotonic() + @turn_time
   @tell_each(game, seat => narration.prompt(game, seat))
+}
+
+// Drops the game, which is over, and tells each member its ending.
+fn Room.end_game(edit self) -> List<Message> {
+  proved require @game is some(game) and game.is_over()
+  claim @members == (old self).members and @game is none
+  claim (old self).game is some(game) and @late_players == game.still_to_choose()
+
+  // The ending and the points are those of the game that they played.
+  claim (old self).game?.reveal() is some(record)
+    and last results.judge returned judgment
+    and judgment == results.judge(record)
+    and last Room.score_game(_, judgment) returned match_news
+    and result.size == @members.size
+    and every at, message in result {
+      message.to == @members[at] and message.text == ending.text(record, judgment, match_news)
+    }
+
+  game = @game.take() else panic("a game is under way")
+  record = game.reveal() else panic("the game is over")
+  @deadline = none
+  @late_players = game.still_to_choose()
+  judgment = results.judge(record)
+  match_news = @score_game(judgment)
+  @tell_all(ending.text(record, judgment, match_news))
 }
 
 // Adds a game's points to the match, which is then over if no lead is left. Returns what the
