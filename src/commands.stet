@@ -13,8 +13,6 @@ pub fn is_name(name: Str) -> Bool {
 }
 
 // A question stays as text until it reaches the game, which knows what day it is.
-pub type Move = ask(question: Text) | pass | choose(door: Keeper)
-
 pub type Command =
   | help
   | rules
@@ -26,7 +24,9 @@ pub type Command =
   | finish
   | log
   | score
-  | play(Move)
+  | ask(question: Text)
+  | pass
+  | choose(door: Keeper)
 
 pub table BadCommand | message: Str {
   unknown            | "That isn't a command. Type `help` for the list."
@@ -56,9 +56,9 @@ pub fn parse(line: Str) -> Command {
     ["finish"] => :finish
     ["log"] => :log
     ["score"] => :score
-    ["ask", ..] => :play(:ask(words[1..].join(" ")))
-    ["pass"] => :play(:pass)
-    ["choose", door] if grammar.parse_keeper(door) is some(keeper) => :play(:choose(keeper))
+    ["ask", ..] => :ask(words[1..].join(" "))
+    ["pass"] => :pass
+    ["choose", door] if grammar.parse_keeper(door) is some(keeper) => :choose(keeper)
     ["choose", ..] => fail BadCommand.bad_door
     else => fail BadCommand.unknown
   }

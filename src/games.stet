@@ -157,6 +157,8 @@ pub spec fn Game.last_answer(self) -> Bool? { @record.answers.last()?.is_true }
 
 pub fn Game.day(self) -> Int { @record.answers.size + 1 }
 
+pub fn Game.has_answers(self) -> Bool { not @record.answers.is_empty() }
+
 // Returns none once the questions have run out.
 pub fn Game.asker(self) -> Seat? { @turns.first() }
 

@@ -59,7 +59,9 @@ pub fn Hall.run(edit self, edit tx: Tx, name: Str, command: Command) {
     :finish => @deliver(edit tx, @rooms.at_to_edit(@room_of(name)).finish(name))
     :log => @tell(edit tx, name, @rooms.at(@room_of(name)).log(name))
     :score => @tell(edit tx, name, @rooms.at(@room_of(name)).score())
-    :play(move) => @deliver(edit tx, @rooms.at_to_edit(@room_of(name)).play(name, move))
+    :ask(question) => @deliver(edit tx, @rooms.at_to_edit(@room_of(name)).ask(name, question))
+    :pass => @deliver(edit tx, @rooms.at_to_edit(@room_of(name)).pass(name))
+    :choose(door) => @deliver(edit tx, @rooms.at_to_edit(@room_of(name)).choose(name, door))
   }
 }
 

@@ -37,6 +37,8 @@ pub const rules = """
   far. Unless a player is away just then, the round has to be over first.
   """
 
+pub fn refusal(reason: Str) -> Text { "! {reason}" }
+
 fn yes_or_no(is_true: Bool) -> Str {
   if is_true { "yes" } else { "no" }
 }

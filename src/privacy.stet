@@ -99,16 +99,16 @@ pub fn timeout_tells_nothing(edit one: Room, edit two: Room, viewer: Str) -> Pro
   proof_only(tell_alike(one, first, two, second, viewer))
 }
 
-fn reply_to(edit room: Room, name: Str, move: Move) -> Reply {
-  :told(room.play(name, move) catch refusal { return :refused("{refusal}") })
-}
-
 spec fn reply_alike(one: Room, first: Reply, two: Room, second: Reply, viewer: Str) -> Bool {
   match (first, second) {
     (:told(these), :told(those)) => tell_alike(one, these, two, those, viewer)
     (:refused(this), :refused(that)) => this == that and look_alike(one, two, viewer)
     else => false
   }
+}
+
+fn reply_to_pass(edit room: Room, name: Str) -> Reply {
+  :told(room.pass(name) catch refusal { return :refused("{refusal}") })
 }
 
 pub fn passing_tells_nothing(
@@ -120,12 +120,16 @@ pub fn passing_tells_nothing(
   proved require look_alike(one, two, viewer)
   claim result
 
-  first = reply_to(edit one, name, :pass)
-  second = reply_to(edit two, name, :pass)
+  first = reply_to_pass(edit one, name)
+  second = reply_to_pass(edit two, name)
   prove (one.game is none) == (two.game is none)
   prove look_alike(one, two, viewer)
   prove (first is :told(_)) == (second is :told(_))
   proof_only(reply_alike(one, first, two, second, viewer))
+}
+
+fn reply_to_choice(edit room: Room, name: Str, door: Keeper) -> Reply {
+  :told(room.choose(name, door) catch refusal { return :refused("{refusal}") })
 }
 
 // A rival may choose a different door in each room.
@@ -140,9 +144,9 @@ pub fn choosing_tells_nothing(
   proved require look_alike(one, two, viewer), name != viewer or door == other_door
   claim result
 
-  spec is_late = one.game?.day() == 1 and one.late_players.has(name)
-  first = reply_to(edit one, name, :choose(door))
-  second = reply_to(edit two, name, :choose(other_door))
+  spec is_late = one.is_late_to_choose(name)
+  first = reply_to_choice(edit one, name, door)
+  second = reply_to_choice(edit two, name, other_door)
   prove (first is :told(_)) == (second is :told(_))
   prove (one.game is none) == (two.game is none)
   prove if one.game is some(a) and two.game is some(b) {
@@ -176,6 +180,10 @@ pub fn choosing_tells_nothing(
   proof_only(reply_alike(one, first, two, second, viewer))
 }
 
+fn reply_to_question(edit room: Room, name: Str, words: Str) -> Reply {
+  :told(room.ask(name, words) catch refusal { return :refused("{refusal}") })
+}
+
 pub fn asking_tells_only_the_answer(
   edit one: Room,
   edit two: Room,
@@ -186,8 +194,8 @@ pub fn asking_tells_only_the_answer(
   proved require look_alike(one, two, viewer)
   claim result
 
-  first = reply_to(edit one, name, :ask(question))
-  second = reply_to(edit two, name, :ask(question))
+  first = reply_to_question(edit one, name, question)
+  second = reply_to_question(edit two, name, question)
   prove (one.game is none) == (two.game is none)
   prove (first is :told(_)) == (second is :told(_))
   spec is_same_answer = one.game?.last_answer() == two.game?.last_answer()

@@ -3,7 +3,6 @@
 part privacy
 
 import random
-import ./commands { Move }
 import ./ending
 import ./games { Game, Seat }
 import ./grammar
@@ -49,7 +48,7 @@ pub type Room {
     if (old self).game is some(before) and @game is some(after) { after.continues(before) }
   }
   // Who is late is settled as a game ends. Only a late player's own choice changes it after that.
-  claim every method except [play] {
+  claim every method except [choose, refuse_late_choice] {
     if (old self).game is none or @game is not none { @late_players == (old self).late_players }
   }
   // During a match, the members are some of its players, in its order.
@@ -89,13 +88,12 @@ pub table Refusal | message: Str {
   no_game         | "No game is under way. Type `start`."
   no_match        | "No match is under way."
   mid_round       | "Not everyone has led a game in this round yet. Type `start`."
+  late_choice     | "Your last game ran out of time. To choose in this one, type it again."
 }
 
 pub Refusal is Shown {
   fn text(self) -> Text { @message }
 }
-
-const late_refusal = "! Your last game ran out of time. To choose in this one, type it again."
 
 pub fn Room.new(turn_time: Duration) -> Room { Room { turn_time } }
 
@@ -376,26 +374,24 @@ pub fn Room.score(self) -> Text {
   scoreboard.totals(@contest else fail Refusal.no_match, @members)
 }
 
-pub fn Room.play(edit self, name: Str, move: Move) -> List<Message> {
-  spec is_late = move is :choose(_) and (old @game)?.day() == 1 and (old @late_players).has(name)
+spec fn Room.is_turn_of(self, name: Str) -> Bool {
+  @game is some(game) and game.asker() is some(seat) and game.name(seat) == name
+}
 
-  // Before any answer, a late player's first choice is sent back to them alone, and costs nothing.
-  claim if is_late {
-    succeeds
-      and result == [Message { to: name, text: late_refusal }]
-      and @game == (old self).game
-      and @late_players == (old self).late_players.filter(other => other != name)
-  } else if @game is not none {
-    @late_players == (old self).late_players
+pub fn Room.ask(edit self, name: Str, words: Str) -> List<Message> {
+  // Only the player whose turn it is can ask, and they're refused only if it can't be read.
+  claim if succeeds { (old self).is_turn_of(name) }
+  claim if (old self).game is some(before) and before.names().find(name) is some(seat) {
+    succeeds == (before.asker() == seat and grammar.parse_question(words, before.day()) returns _)
   }
 
-  // Only the player whose turn it is can ask or pass.
-  claim if succeeds and move is not :choose(_) {
-    (old self).game is some(game) and game.asker() is some(seat) and game.name(seat) == name
+  // It uses one turn and one day.
+  claim if succeeds and (old self).game is some(before) {
+    @game is some(after) and after.is_one_turn_after(before, days: 1)
   }
 
   // Every member hears the question and its answer, as the game recorded them.
-  claim if succeeds and move is :ask(_) {
+  claim if succeeds {
     @game is some(game)
       and game.history().last() is some((asker, clue))
       and game.name(asker) == name
@@ -406,33 +402,61 @@ pub fn Room.play(edit self, name: Str, move: Move) -> List<Message> {
       }
   }
 
-  // Any other move is refused only if it's out of turn, can't be read or is a second choice.
+  edit game = @game else fail Refusal.no_game
+  seat = seat_of(game, name)
+  question = grammar.parse_question(words, game.day())
+  clue = game.ask(seat, question.keeper, question.inner)
+  @tell_all(narration.exchange(name, clue)) + @begin_turn()
+}
+
+pub fn Room.pass(edit self, name: Str) -> List<Message> {
+  // Only the player whose turn it is can pass, and they're never refused.
+  claim if succeeds { (old self).is_turn_of(name) }
+  claim if (old self).game is some(before) and before.names().find(name) is some(seat) {
+    succeeds == (before.asker() == seat)
+  }
+
+  // It uses the turn, and no day.
+  claim if succeeds and (old self).game is some(before) {
+    @game is some(after) and after.is_one_turn_after(before, days: 0)
+  }
+
+  edit game = @game else fail Refusal.no_game
+  game.pass(seat_of(game, name))
+  @tell_all("{name} passes.") + @begin_turn()
+}
+
+pub fn Room.choose(edit self, name: Str, door: Keeper) -> List<Message> {
+  spec is_late = (old self).is_late_to_choose(name)
+
+  // A late choice is sent back to its player alone, and costs nothing.
+  claim if is_late {
+    succeeds
+      and result == [Message { to: name, text: narration.refusal(Refusal.late_choice.message) }]
+      and @game == (old self).game
+      and @late_players == (old self).late_players.filter(other => other != name)
+  } else if @game is not none {
+    @late_players == (old self).late_players
+  }
+
+  // Any other is refused only if it's a second choice.
   claim if not is_late
       and (old self).game is some(before)
       and not before.is_over()
       and before.names().find(name) is some(seat) {
-    succeeds == match move {
-      :ask(text) => before.asker() == seat and grammar.parse_question(text, before.day()) returns _
-      :pass => before.asker() == seat
-      :choose(_) => before.door_chosen(seat) is none
-    }
+    succeeds == (before.door_chosen(seat) is none)
   }
 
-  // A question uses one turn and one day, and a pass just the turn. A choice is of the door that
-  // was named, takes away just that player's turns, and ends the game only if nobody else is
-  // playing.
+  // It's of the door that was named, takes away just that player's turns, and ends the game only if
+  // nobody else is playing.
   claim if succeeds
       and not is_late
       and (old self).game is some(before)
       and before.names().find(name) is some(seat) {
-    match move {
-      :ask(_) => @game is some(after) and after.is_one_turn_after(before, days: 1)
-      :pass => @game is some(after) and after.is_one_turn_after(before, days: 0)
-      :choose(door) => (@game is none) == before.waits_only_for(seat)
-        and if @game is some(after) {
-          after.door_chosen(seat) == door and games.only_retires(before, after, seat)
-        }
-    }
+    (@game is none) == before.waits_only_for(seat)
+      and if @game is some(after) {
+        after.door_chosen(seat) == door and games.only_retires(before, after, seat)
+      }
   }
 
   // If this ends the game, everyone is sent its ending, and nobody is late.
@@ -441,37 +465,29 @@ pub fn Room.play(edit self, name: Str, move: Move) -> List<Message> {
   }
 
   edit game = @game else fail Refusal.no_game
-
-  // This choice may have been meant for the last game. Its refusal isn't a failure, since the hall
-  // would then undo the change that lets the next one stand.
-  if move is :choose(_) and game.day() == 1 and @late_players.has(name) {
-    @late_players.retain(other => other != name)
-    return [Message { to: name, text: late_refusal }]
-  }
-
+  if @late_players.has(name) and not game.has_answers() { return @refuse_late_choice(name) }
   seat = seat_of(game, name)
   was_their_turn = game.asker() == seat
-  news = match move {
-    :ask(text) => {
-      question = grammar.parse_question(text, game.day())
-      clue = game.ask(seat, question.keeper, question.inner)
-      @tell_all(narration.exchange(name, clue))
-    }
-    :pass => {
-      game.pass(seat)
-      @tell_all("{name} passes.")
-    }
-    :choose(door) => {
-      game.choose(seat, door)
-      own = "You choose {door.title}'s door."
-      @members.map(to => Message {
-        to,
-        text: if to == name { own } else { "{name} has chosen a door." },
-      })
-    }
-  }
+  game.choose(seat, door)
+  own = "You choose {door.title}'s door."
+  news = @members.map(to => Message {
+    to,
+    text: if to == name { own } else { "{name} has chosen a door." },
+  })
 
   news + @end_game_or_turn(was_their_turn)
+}
+
+// A late player's first choice may have been meant for the last game, until there's been an answer.
+spec fn Room.is_late_to_choose(self, name: Str) -> Bool {
+  @late_players.has(name) and @game is some(game) and game.last_answer() is none
+}
+
+// Unlike other refusals, this isn't a failure, since the hall would then undo the change that lets
+// the player's next choice stand.
+fn Room.refuse_late_choice(edit self, name: Str) -> List<Message> {
+  @late_players.retain(other => other != name)
+  [Message { to: name, text: narration.refusal(Refusal.late_choice.message) }]
 }
 
 pub fn Room.is_overdue(self, now: MonotonicTime) -> Bool {
@@ -509,14 +525,17 @@ pub fn Room.time_out(edit self) -> List<Message> {
 // After a player has chosen or left, this ends the game if nobody is still to choose. Otherwise it
 // ends the turn, if that was theirs.
 fn Room.end_game_or_turn(edit self, was_their_turn: Bool) -> List<Message> {
-  claim (old self).game is some(game)
-    and if game.is_over() {
-      last Room.end_game returned told and result == told and @game is none
-    } else if was_their_turn {
-      last Room.begin_turn returned told and result == told and @game == game
-    } else {
-      result.is_empty() and self == old self
-    }
+  claim @members == (old self).members
+  claim (old self).game is some(game) and @game == if game.is_over() { none } else { game }
+  claim if @game is some(game) {
+    result.size == (if was_their_turn { @members.size } else { 0 })
+      and every at, message in result {
+        message.to == @members[at]
+          and message.text == narration.prompt(game, seat_of(game, message.to))
+      }
+  }
+
+  claim if @game is none { last Room.end_game returned told and result == told }
 
   game = @game else panic("a game is under way")
   if game.is_over() { return @end_game() }

@@ -5,6 +5,7 @@ import tasks
 import server/listener
 import ./commands
 import ./hall { Shared }
+import ./narration
 import ./outboxes
 
 const max_line_size = 512
@@ -60,7 +61,7 @@ fn run_command(name: Str, line: Str) {
     // keeps up.
     if command is :join(_) { _ = tasks.sleep(0s) }
   } catch e {
-    refusal = "! {e}"
+    refusal = narration.refusal("{e}")
     shared_state.change(Shared, (state, tx) => state.tell(edit tx, name, refusal))
   }
 }
@@ -71,11 +72,11 @@ fn sign_in(edit connection: listener.Connection) -> Presence {
     connection.mark_idle()
     name = normalize(connection.read_line(max_line_size))
     if not commands.is_name(name) {
-      connection.send("! {commands.name_rule}\n")
+      refuse(edit connection, commands.name_rule)
     } else if shared_state.change(Shared, (state, _) => state.arrive(name)) {
       return Presence { name }
     } else {
-      connection.send("! That name is taken.\n")
+      refuse(edit connection, "That name is taken.")
     }
   }
 }
@@ -98,8 +99,12 @@ fn read_command(edit connection: listener.Connection, name: Str, edit is_too_lon
 
   // A stray paste shouldn't cost a player their game.
   is_too_long = false
-  connection.send("! A line can have at most {max_line_size} bytes.\n")
+  refuse(edit connection, "A line can have at most {max_line_size} bytes.")
   none
+}
+
+fn refuse(edit connection: listener.Connection, reason: Str) {
+  connection.send("{narration.refusal(reason)}\n")
 }
 
 fn normalize(line: [u8]) -> Text { line.utf8_lossy().trim().lower_ascii() }
