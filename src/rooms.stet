@@ -281,11 +281,14 @@ pub fn Room.start_match(edit self, rounds: Rounds) -> List<Message> {
   @contest = contest
   told = @start()
 
-  // So it takes just that lead, whose order of turns is the members' own.
+  // So it takes just that lead.
   prove @contest is some(after) and after.leads.size == fresh.leads.size - 1
   prove @contest is some(after) and after.took_lead(fresh, @members, fresh.leads.first())
-  prove @game is some(game) and game.names() == fresh.leads[0].order_of_turns(@members)
-  prove @members.find(@members[0]) == 0
+
+  // Its order of turns starts from the first member, and so is the members' own.
+  prove @game is some(game)
+    and game.names() == fresh.leads[0].order_of_turns(@members)
+    and @members.find(@members[0]) == 0
   news + told
 }
 
