@@ -48,7 +48,7 @@
 - A player who's away can win the match, and a tie shares it. If every total is 0, nobody wins.
 - At `finish`, everyone in the room reads who typed it, the totals and who won.
 
-### Commands and refusals
+### Commands and connections
 - Names of players and rooms are 1 to 12 ASCII letters or digits, even a command's word such as `quit`.
   Case is ignored everywhere.
 - A blank line gets no reply, except at the name prompt. A refusal begins with `! `.
@@ -58,9 +58,10 @@
 - `rooms` lists the first 20 rooms by name that have a free seat, and counts the rest. It leaves out
   a room with a game or a match under way.
 - The N of `match N` is written in digits, with no sign, and `finish` takes nothing after it.
-- Where several refusals fit, a badly written command is reported first, then being in a room or not,
-  then the match, and then the game. So during a match's game, `match` and an outsider's `join` are
-  told that a match is under way, but `finish` and a returning player's `join` that a game is. With no
-  match, `finish` is told that, even during a game.
+- A bad N is refused before anything else is looked at. Whoever is in a room already is told that at
+  `join`, even if the room that they name has a match.
+- During a match, `match` and an outsider's `join` are told that a match is under way. During its
+  games, `finish` and a returning player's `join` are told that a game is. With no match, `finish` is
+  told that, even during a game.
 - Players are trusted. One person can take several seats and pool their facts, any member can start
   before the others arrive, and nothing limits how fast a client sends.

@@ -1,30 +1,77 @@
 # Ask the Other Doorkeeper
 
-A deduction contest for up to five players, served over TCP to any line-by-line client.
+This is a server for a game of deduction, for one to five players. Five keepers each keep a door, and
+one door leads out. The keepers lie on some days, so the players build nested questions to get at the
+truth. Everyone hears every answer, and the aim is to learn more from it than the others do. Players
+connect over TCP, with any client that sends lines of text.
+
+## Starting a server
+Build the server, and tell it where to listen:
 
     stet build
-    tmp/main --listen 127.0.0.1:9000      # add --turn-time 5m for slower games; the default is 3m
-    nc 127.0.0.1 9000                     # each player, in their own terminal
+    tmp/main --listen 127.0.0.1:9000
 
-Type a name, then `join attic`, and `start` once everyone is there. Alone, it's practice. `match` plays
-several games for points, and `rules` and `help` explain the rest. Nothing is saved, and there are no
-passwords or encryption. The server admits 2,048 players for each GB of its memory limit
-(`STET_MEMORY`, or else the machine's), if it has the file descriptors, and tells the rest that it's
-full. A player who has given a name never loses their place to a newcomer.
+A turn lasts three minutes. To change that, add an option such as `--turn-time 5m`, of at least `1s`.
 
-The server holds up to 64 KB for a player who's behind in reading, beyond what's already on its way.
-When that's full, it drops the `is here` and `has left` notices in it, and nothing else, so others'
-coming and going disconnects nobody who's reading. A player who keeps up misses none. A player is
-disconnected if they fall 64 KB behind in other output, or read nothing that's waiting for a minute.
-Their system reports reading in steps of up to about 360 KB, so with a backlog, under 6 KB a second may
-look like nothing.
+## A first game
+Each player connects from a terminal of their own, with `nc 127.0.0.1 9000`. They type a name and join
+the same room, and then any of them types `start`. Nobody can join a room during a game. You can also
+practice alone, as ann does here. She types the lines that are marked with `>`, without the mark.
 
-## The game
-Ash, Birch, Cedar, Dogwood and Elm each keep a door, and one door leads out. Each keeper lies (L) or
-tells the truth (T) on a different secret cycle, out of LT, TL, LTT, TLT, TTL, TLL, LTL and LLT.
+```text
+Welcome to Ask the Other Doorkeeper.
+What's your name?
+> ann
+Hello, ann. Type `rules`, `help`, or `join ROOM` to play.
+> join attic
+ann is here. In this room: ann. Type `start` to begin.
+> start
+A new game begins. Order of turns: ann.
+Each turn has a limit of 180s. Type `rules` for how to ask.
+Only you know: On day 3, Cedar lies.
+It's day 1, and your turn: ask, pass or choose. You have 4 turns left.
+> ask ash whether ash says birch or elm leads out
+Day 1: ann asks Ash whether Ash would say on day 1 that Birch or Elm leads out.
+  Ash says YES.
+It's day 2, and your turn: ask, pass or choose. You have 3 turns left.
+> ask ash whether ash says cedar says on day 3 elm leads out
+Day 2: ann asks Ash whether Ash would say on day 2 that Cedar would say on day 3 that Elm leads out.
+  Ash says NO.
+It's day 3, and your turn: ask, pass or choose. You have 2 turns left.
+> choose elm
+You choose Elm's door.
+The game is over. Elm's door leads out.
+The cycles were: Ash TL, Birch LT, Cedar TTL, Dogwood LTT, Elm TLT.
+ann's fact: On day 3, Cedar lies.
 
-You start with a private fact, such as "On day 3, Cedar lies", and have four turns to ask a question
-or `pass`. Everyone hears each answer, and then a day passes.
+The doors that each one's evidence left open:
+              ann    (no fact)
+at the start  ABCDE  ABCDE
+after day 1   .B..E  .B..E
+after day 2   ....E  .B..E
+
+ann knew after day 2, and chose Elm on day 3: a deduction.
+A listener with no fact never had enough evidence.
+ann wins! Type `start` to play again.
+> quit
+Goodbye.
+```
+
+The secrets are drawn afresh for each game, so some of your lines will differ. They are the fact after
+`Only you know:`, the two `Ash says` lines, and the ending from `The game is over.` to who won, apart
+from the table's headings and its first row. The rest will be just as shown.
+
+Asking Ash what Ash would say cancels any lie of Ash's, so ann's first answer is the truth, and anybody
+listening learns it too. Her second question also goes through Cedar on day 3. Only she knows that Cedar
+lies then, so only she can tell that its `NO` means yes.
+
+## How to play
+The keepers are Ash, Birch, Cedar, Dogwood and Elm. Each lies (L) or tells the truth (T) on a different
+secret cycle of days, which is one of LT, TL, LTT, TLT, TTL, TLL, LTL and LLT.
+
+You start with a private fact, and have four turns. On each, you can ask a question or `pass`. Everyone
+hears the answer, and then a day passes. A pass, or running out of time, uses up the turn but not a day.
+A question has this form, and every speaker in it who lies flips the answer:
 
     ask KEEPER whether STATEMENT
 
@@ -33,121 +80,88 @@ or `pass`. Everyone hears each answer, and then a day passes.
               | KEEPER says [WHEN] STATEMENT                 up to four deep
     WHEN      = today | yesterday | tomorrow | on day N      today if left out
 
-Every lying speaker flips the answer. The first question below is a shot in the dark. In the second,
-Ash's lies cancel out, so everyone learns the truth. The third can be decoded only by someone who
-knows what Cedar does on day 3, until a later answer gives that away.
+Initials will do, as in `ask a b says yesterday e leads out`. Type `log` to see your fact and the
+answers again, `rules` for the rules, or `help` for every command.
 
-    ask ash whether birch would say cedar said yesterday elm leads out
-    ask ash whether ash says birch or elm leads out
-    ask a a says c says on day 3 b or e leads out
+`choose elm` picks a door. You can choose at any time, in secret and for good, and you then have no more
+turns. After the last turn, those who haven't chosen get one more turn's time to do so. The game ends
+when everyone has chosen or left, or that time is up. The server then shows the secrets, and when each
+player knew.
 
-`choose elm` picks a door, at any time, in secret and for good. The first to choose the exit with
-enough evidence to be sure of it wins, and a lucky guess doesn't count. Once everyone has chosen, or
-time has run out, the server shows the secrets and when each player knew:
+Choosing the exit with enough evidence to be sure of it is a deduction, and the deduction made on the
+earliest day wins. If several are made that day, whoever knew first wins, and a tie in that shares the
+win. A lucky guess doesn't count, so a game may have no winner.
 
-                  ann    bob    (no fact)
-    at the start  ABCDE  ABCDE  ABCDE
-    after day 1   .BC..  ABCDE  ABCDE
-    after day 2   .BC..  .BC.E  ABCDE
-    after day 3   ..C..  ..C..  ..C..
-
-A `choose` that just misses one game shouldn't be final in the next. So if you were still to choose when
-`Time is up.` ended the room's previous game, and your first `choose` in the new one comes before any
-question has been answered, you're asked to type it again. That happens once, costs nothing and doesn't
-stop the clock. After any answer, your first `choose` stands at once. A room that empties forgets who
-was late.
+A `choose` that just misses one game shouldn't be final in the next. So you're late if you were still to
+choose when `Time is up.` ended the room's previous game. If your first `choose` in the new one then
+comes before any question has been answered, you're asked to type it again. That happens once, costs
+nothing and doesn't stop the clock.
 
 ## Matches
-`match N` begins a match of 1 to 5 rounds, or `match` one of 2. In each round, every player leads one
-game, and asks first in it. The first game begins at once, and each later one at anybody's `start`.
+A match is several games, played for points by those who are in the room as it begins, and nobody else
+can join it. Any of them can type `match N` for 1 to 5 rounds, or `match` for 2. In each round, every
+player leads one game, and asks first in it. The first game begins at once, and each later one begins
+at anybody's `start`. After the last game, the highest total wins, and the room is an ordinary one again.
 
-A deduction scores 1, plus 1 if it wins the game, plus 1 for each listener in the dark: one whose
-fact, with every answer before the choice, leaves more than one door open. The listeners are the one
-with no fact and the game's other players, who are judged as if they'd stayed if they have left.
-Anything else scores 0, and the highest total wins the match.
+A deduction scores 1 point, plus 1 if it wins the game, plus 1 for each listener in the dark. Anything
+else scores 0. The listeners are the game's other players, even those who have chosen or left, and a
+listener with no fact. One is in the dark if their fact, with every answer before your choice, leaves
+more than one door open. Each game ends with its points and the totals, and `score` shows the totals.
 
-    Points: bob 1, cy 0, ann 4.
-    Totals: ann 9, bob 2, cy 0 (away).
-
-`score` shows the totals. A player who leaves keeps theirs, and can `join` again between games under
-the same name, but `start` skips their lead if it comes up while they're away.
+A player who leaves keeps their total, and can `join` again between games under the same name. But
+`start` skips their lead if it comes up while they're away.
 
 Between games, anybody can type `finish` to drop the games that are left, and name the champion on the
 totals so far. While all of the match's players are in the room, that has to wait for the end of a
 round, so that nobody loses their lead in it.
 
-## What's proved
-- **Answers.** Each follows the keepers' cycles through every level of nesting. A game is played on
-  the arrangement that was drawn as it started, and that never changes.
-- **Facts.** Every starting fact is true, differs from the others, and leaves all five doors possible.
-  The dealer picks the keeper, day and doors that it names without looking at the arrangement.
-- **Knowing.** A player is said to have known from exactly the answer after which every arrangement
-  that fits their evidence has the same exit. The doors shown as open are exactly those that could
-  still lead out, and always include the real one.
-- **Privacy.** Until a game ends, nothing that a room tells a player depends on a rival's fact, on
-  which door a rival chose, or on the arrangement, beyond the player's own fact and each yes or no.
-  That covers the opening, moves and their refusals, leaving, timeouts, `log`, `score` and `finish`.
-- **Turns.** They go round the table four times. Only the player whose turn it is can ask or pass. A
-  question uses one turn and one day, and the room addresses it, with its answer, to every member. A
-  pass or a timeout uses just the turn. Choosing or leaving removes that player's turns, and no others.
-  A room never refuses a pass or a readable question on a player's own turn, or a first choice that
-  isn't late.
-- **Late choices.** A room counts as late just those who were still to choose when its last game timed
-  out. Such a player's first choice, if no question has been answered, is refused to them alone, and
-  changes neither the game nor the clock. They're then no longer late, so their next one stands.
-- **Ending.** A game ends exactly when everyone has chosen or left, or the last chance times out. The
-  room then addresses that game's ending to every member.
-- **Winning.** A choice is final. It counts as a deduction exactly when it's the exit and the evidence
-  had already settled that. The winners are the deductions made on the earliest day, and of those,
-  the ones who knew first. So a guess never wins, and if anybody deduced the exit, somebody does.
-- **The clock.** Each new turn sets a deadline one turn's time ahead, and nothing moves it during that
-  turn. No move adds a turn, and each timeout uses one up or ends the game.
-- **Points.** Each player gets exactly the points that the rule above gives for the game's facts,
-  answers and choices. Given those, it makes no difference who left, or when. A game's winners score
-  more in it than anybody else, and only a deduction scores.
-- **Totals.** They start at 0, and change only as a game ends, by each player's points in it. The
-  champions are exactly those with the highest total, unless that's 0.
-- **Leads.** A match has one lead for each player in each round, in its order. `start` takes the next
-  whose player is present, who asks first, with the other members following round. So if nobody
-  leaves, everyone asks first equally often. While its room has members, a match ends exactly when the
-  last lead's game ends, `start` finds no lead to take, or `finish` succeeds.
-- **Finishing.** `finish` works only between a match's games. There it succeeds exactly when everyone
-  has as many leads left as everyone else, or one of the match's players is away. The match ends on
-  the totals that it had, the room addresses that news to every member, and the members keep their
-  order. A refused `finish` changes nothing.
-- **A match's players.** They're the members that the room had, in that order, and its members keep
-  to that order until it's over. Only their names can join, and nobody can join during a game. A player
-  is just a name, so whoever signs in with a disconnected player's name can take their place and total.
-- **Falling behind.** Nothing that's queued for a player is dropped until over 64 KB would be waiting.
-  Queuing a notice never disconnects them, or drops anything but notices. Other output disconnects them
-  exactly when over 64 KB of it would be waiting.
+## What's proved, and what's only tested
+These rules are **proved**, for calls that don't panic, as far as the messages that a room addresses to
+its members:
+- Every answer follows the keepers' cycles through each level of nesting, and a game's secrets never
+  change. Every starting fact is true, differs from the others, and leaves all five doors possible.
+- A player is said to have known from exactly the answer after which every arrangement that fits their
+  evidence has the same exit. The doors shown as open are exactly those that could still lead out.
+- Until a game ends, nothing that a room tells you depends on a rival's fact, on which door a rival
+  chose, or on the secrets, beyond your own fact and each yes or no.
+- Turns, late choices and the end of a game follow the rules above. A choice is final, each turn gets its
+  full time and no more, and every member is sent each answer and the ending.
+- The winners, points, totals and champions are exactly those that the rules above give. Who left, and
+  when, changes nobody's points.
+- Only a match's own players can join it, and if nobody leaves, everyone asks first equally often. While
+  they're all present, `finish` works between games exactly when they all have as many leads left.
+- Nothing that's queued for a player is dropped until over 64 KB would be waiting, and queuing a notice
+  never disconnects them, or drops anything but notices.
 
-The proofs stop where a room addresses a message to a player. Apart from the outbox's limit, they don't
-cover sending it. They're about calls that don't panic, and say nothing of how long a reply takes. The
-privacy proofs go method by method, in src/privacy.stet, so a new command needs one of its own.
+These jobs are **only tested**:
+- The server reads each command and passes it to the right room, and puts the proved results into words.
+- The choice or departure that ends a game is recorded as it happened. The proofs of knowing, winning and
+  points take that record as given.
+- Everyone has as many leads left just at a round's end, so that `finish` waits for one.
+- Each message reaches the right connection, and only the `is here` and `has left` lines count as
+  notices. No two players have one name, and the server keeps track of who is in which room.
+- The timer notices each deadline, and the limits below hold, even among crowds and floods.
+- The secrets and facts vary from game to game. Nothing proves or tests how evenly they're drawn, or that
+  the dealer's random numbers are independent of the secrets.
 
-These are **only tested**:
-- Reading a typed command, and passing the question in it to the game.
-- That the choice or departure which ends a game is recorded as it happened, such as which door the
-  last player chose. The proofs of knowing, winning and points take that record as given.
-- Putting the proved results into words: that facts, answers, the log, the ending and a match's lines
-  show the right names, days, doors and points. That includes the order of the totals, who is marked as
-  away, `finish`'s three lines, and what's sent when `start` ends a match.
-- That everyone has as many leads left just at a round's end, so that `finish` waits for one.
-- Delivering each message to the right connection, the list of rooms, and who is in which room. That
-  includes that no two players have one name, and that a room that empties loses its match.
-- The timer that notices a deadline, and the limits on lines, silence and a minute without reading.
-- That just the `is here` and `has left` lines are queued as notices, and that a player who keeps up
-  misses none, however many connections they come from.
-- That a player keeps their place on a full server, however slowly they type.
-- That others are still served when hundreds of games end at once, when clients fill the server and
-  don't read, and when there are 20,000 rooms.
-- That arrangements and facts vary from game to game. Nothing proves or measures how evenly they're
-  drawn, or that the dealer's random numbers are independent of the arrangement.
+Three things are **checked as the server runs**, wherever they aren't proved. No two keepers share a
+cycle, each member of a room has a seat in its game, and a player is judged on at most 64 clues.
 
-Three things are **checked as the server runs**, wherever they aren't proved: that no two keepers share
-a cycle, that each member of a room has a seat in its game, and that a player is judged on at most 64
-clues.
+## Limits
+- Nothing is saved, and there are no passwords or encryption. A player is just a name, so whoever signs
+  in with a disconnected player's name takes their place in a match, and their total.
+- A link that dies without closing can hold its name for a quarter of an hour, and its player can't sign
+  in under that name until then.
+- Typing `start` just after a player drops costs them that game, and their lead if it was next.
+- A room that empties loses its match, and forgets who was late.
+- The server admits 2,048 players for each GB of its memory limit, if it has the file descriptors, and
+  tells the rest that it's full. That limit is `STET_MEMORY`, or else the machine's. A player with a name
+  never loses their place to a newcomer, so silent players with names can keep a server full.
+- The server holds up to 64 KB for a player who's behind in reading, beyond what's already on its way.
+  When that's full, it drops the `is here` and `has left` notices in it, and nothing else. A player is
+  disconnected if they fall 64 KB behind in other output, or read nothing that's waiting for a minute.
+- A reader who's too slow to be told from one who has stopped is disconnected too. Their system reports
+  reading in steps of up to about 360 KB, so with a backlog, under 6 KB a second may look like nothing.
 
 ## The code
 | In src/ | What it has |
@@ -161,11 +175,12 @@ clues.
 | narration, ending, scoreboard | what players read |
 | rooms, hall | who hears what, and the state that connections share |
 | outboxes | what a player has yet to be sent, and what's dropped if they fall behind |
-| privacy | the proofs that a room gives nothing away |
+| privacy | the proofs that a room gives nothing away, where each new command needs one of its own |
 | talk, timer, main | one connection, the turn clock, and the options |
+| scenes/ | tests of the whole server on a simulated network, with a file for each subject |
+| referee, judge | a plain model of a room and of a game's ending, which shares no code with the server |
+| samples, fixed_deal | the games that several tests share |
 
-src/scenes/ plays against the whole server on a simulated network, and the scripts in test/ try
-the largest games, matches, crowds and floods on the built one. Random games and matches are checked line by
-line against a plain model that shares no code with the server: src/referee.tests predicts what each
-player is sent without knowing the secrets, and src/judge.tests works out the ending and the points
-by brute force.
+`stet prove` proves the claims, and `stet test --scripts` runs the tests. src/scenes/random_play.tests
+checks random games and matches against the referee and the judge, line by line. The scripts in test/
+try the largest games, matches, crowds and floods on the built server.

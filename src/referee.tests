@@ -1,7 +1,7 @@
-// A plain model of one room, written from NOTES.md, that says exactly what each player is sent. It
-// uses none of the server's code, and never learns a game's secrets: all that it takes from the
-// server is each player's own fact and each yes or no. So any other text is a leak or a mistake.
-// When a game ends, the judge checks those against the secrets.
+// A plain model of one room, written from README.md and NOTES.md, that says exactly what each
+// player is sent. It uses none of the server's code, and never learns a game's secrets: all that it
+// takes from the server is each player's own fact and each yes or no. So any other text is a leak
+// or a mistake. When a game ends, the judge checks those against the secrets.
 import ./judge { Player, Report, keepers }
 
 pub const names = ["ann", "bob", "cy", "di"]
