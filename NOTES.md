@@ -60,8 +60,7 @@
 - The N of `match N` is written in digits, with no sign, and `finish` takes nothing after it.
 - A bad N is refused before anything else is looked at. Whoever is in a room already is told that at
   `join`, even if the room that they name has a match.
-- During a match, `match` and an outsider's `join` are told that a match is under way. During its
-  games, `finish` and a returning player's `join` are told that a game is. With no match, `finish` is
-  told that, even during a game.
+- During a match, `match` and an outsider's `join` are told that a match is under way. With no match,
+  `finish` is told that there's none. Otherwise, during a game, all three are told that a game is.
 - Players are trusted. One person can take several seats and pool their facts, any member can start
   before the others arrive, and nothing limits how fast a client sends.

@@ -124,10 +124,11 @@ its members:
   evidence has the same exit. The doors shown as open are exactly those that could still lead out.
 - Until a game ends, nothing that a room tells you depends on a rival's fact, on which door a rival
   chose, or on the secrets, beyond your own fact and each yes or no.
-- Turns, late choices and the end of a game follow the rules above. A choice is final, each turn gets its
-  full time and no more, and every member is sent each answer and the ending.
-- The winners, points, totals and champions are exactly those that the rules above give. Who left, and
-  when, changes nobody's points.
+- Turns, late choices and the end of a game follow the rules above. A choice is final, and each answer
+  and ending is addressed to every member. A turn's deadline is set as it begins, and never moves.
+- The winners and the points are exactly those that the rules above give for a game's facts, answers and
+  choices. Given those, it makes no difference to the points who left, or when. A total changes only by
+  a finished game's points, and the champions are those with the highest, unless that's 0.
 - Only a match's own players can join it, and if nobody leaves, everyone asks first equally often. While
   they're all present, `finish` works between games exactly when they all have as many leads left.
 - Nothing that's queued for a player is dropped until over 64 KB would be waiting, and queuing a notice
@@ -140,7 +141,9 @@ These jobs are **only tested**:
 - Everyone has as many leads left just at a round's end, so that `finish` waits for one.
 - Each message reaches the right connection, and only the `is here` and `has left` lines count as
   notices. No two players have one name, and the server keeps track of who is in which room.
-- The timer notices each deadline, and the limits below hold, even among crowds and floods.
+- The timer notices each deadline, and the limits on lines, silence and a minute without reading hold.
+- Players keep their places, and are still served, on a full server, in a flood of notices, and when
+  hundreds of games end at once.
 - The secrets and facts vary from game to game. Nothing proves or tests how evenly they're drawn, or that
   the dealer's random numbers are independent of the secrets.
 
